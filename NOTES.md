@@ -1,0 +1,17 @@
+# Notes
+
+## Open questions for the owner
+- **Is a small total safe to publish?** The spec publishes every total and never alters one, so a county of 2 people shows a total of 2. Only its cells are hidden.
+- **Are two values enough?** The spec asks for no more, so a hidden cell's range may be as narrow as 1 to 2, which shows that somebody is there. The ranges let the office see that before it publishes.
+- **What does a reader know?** We take "everything published" to be the visible cells, the row and column totals, and that no count is negative. A reader who has other tables of the same people, or who works out which tables would have led to this mask, may rule out more.
+- **May a zero be hidden to protect another cell?** We say yes, since some tables can't be protected otherwise. A zero that everybody knows, such as children in a prison, has to be marked public.
+- **What is "inexpensive"?** We take it to be the fewest people hidden, and then the fewest cells.
+
+## Rules that must always hold
+1. Every nonzero count below the threshold is hidden.
+2. Nobody can work out a hidden cell: at least two whole numbers fit everything that's published.
+3. Counts and totals are never altered.
+4. A cell that's already public is never hidden, and a cell that the office hid is never shown.
+5. If a table is refused, its mask stays untouched.
+6. A well-formed table is refused only if no mask could protect it.
+7. A cell's range is exactly what a reader could work out, no wider and no narrower.
