@@ -24,6 +24,6 @@ pub fn validate(counts: [List<Int>], mask: [List<Mark>]) fails InputError {
   }
 }
 
-pub fn column_count(counts: [List<Int>]) -> Size {
-  if counts.is_empty() { 0 } else { counts[0].size }
+pub fn column_count<T>(rows: [List<T>]) -> Size {
+  if rows.is_empty() { 0 } else { rows[0].size }
 }

@@ -1,0 +1,116 @@
+// Treats each hidden cell as a link between its row and its column, and finds loops of links.
+//
+// If a loop's cells are raised and lowered in turn, every total stays as it was, so a reader can't
+// tell the new table from the old one:
+//
+//     2 +1    9 -1  | 11
+//     7 -1    8 +1  | 15
+//     ----    ----
+//     9      17
+//
+// A zero can't be lowered, so a loop through one only works in one direction.
+
+import ./grid { Cell, Mark, column_count }
+
+pub table Direction | sign: Int {
+  up                | 1
+  down              | -1
+}
+
+pub fn Direction.opposite(self) -> Direction {
+  if self is :up { :down } else { :up }
+}
+
+pub fn Direction.can_move(self, count: Int) -> Bool { self is :up or count > 0 }
+
+// The two cells that a loop has in one row. It comes in by the column `entry` and leaves by the
+// column `exit`, which is the next leg's entry. All exits move one way, and all entries the other.
+pub data Leg { row: Size, entry: Size, exit: Size }
+
+// How a search that began at `start` has reached each row and each column, if it has.
+pub data Trail { start: Cell, column_before: List<Size?>, row_before: List<Size?> }
+
+pub fn Trail.new(counts: [List<Int>], start: Cell) -> Trail {
+  var column_before: List<Size?> = List.filled(counts.size, none)
+  column_before[start.row] = start.column
+  Trail { start, column_before, row_before: List.filled(column_count(counts), none) }
+}
+
+// The loop that goes from the start's column to `last_row`, and back along the trail. Its last exit
+// is the start.
+pub fn Trail.loop_from(self, last_row: Size) -> List<Leg> {
+  var legs = List<Leg>(), row = last_row, entry = @start.column
+  while row != @start.row {
+    exit = @column_before[row] else panic("the search reached this row")
+    legs.push(Leg { row, entry, exit })
+    row = @row_before[exit] else panic("the search reached this column")
+    entry = exit
+  }
+
+  legs.push(Leg { row, entry, exit: @start.column })
+  legs
+}
+
+// A mask's hidden cells, listed by row and by column.
+pub type Links { columns_of: List<List<Size>>, rows_of: List<List<Size>>, mask: List<List<Mark>> }
+
+pub fn Links.new(mask: [List<Mark>]) -> Links {
+  var columns_of = List.filled(mask.size, List<Size>())
+  var rows_of = List.filled(column_count(mask), List<Size>())
+  for row in 0..mask.size {
+    for column, mark in mask[row] {
+      if mark is :hidden {
+        columns_of[row].push(column)
+        rows_of[column].push(row)
+      }
+    }
+  }
+
+  Links { columns_of, rows_of, mask }
+}
+
+// Returns a shortest loop of hidden cells that lets `cell` move in this direction, if there is one.
+pub fn Links.find_loop(self, counts: [List<Int>], cell: Cell, direction: Direction) -> List<Leg>? {
+  opposite = direction.opposite()
+  if not @can_move(counts, cell.row, cell.column, direction) { return none }
+
+  // Without this test, a column with nothing left to give would cost a search of the whole table.
+  can_close = @rows_of[cell.column].any(row => {
+    row != cell.row and @can_move(counts, row, cell.column, opposite)
+  })
+
+  if not can_close { return none }
+
+  var trail = Trail.new(counts, cell), queue: List<Size> = [cell.row], done = 0
+  while done < queue.size {
+    row = queue[done]
+    for column in @columns_of[row] {
+      if column == cell.column or trail.row_before[column] is not none { continue }
+      if not @can_move(counts, row, column, opposite) { continue }
+
+      trail.row_before[column] = row
+      for next in @rows_of[column] {
+        if trail.column_before[next] is not none { continue }
+        if not @can_move(counts, next, column, direction) { continue }
+
+        trail.column_before[next] = column
+        if @can_move(counts, next, cell.column, opposite) { return trail.loop_from(next) }
+        queue.push(next)
+      }
+    }
+
+    done += 1
+  }
+
+  none
+}
+
+fn Links.can_move(
+  self,
+  counts: [List<Int>],
+  row: Size,
+  column: Size,
+  direction: Direction,
+) -> Bool {
+  @mask[row][column] is :hidden and direction.can_move(counts[row][column])
+}
