@@ -1,5 +1,6 @@
 // Short ways to write the tables and masks that the tests use.
 
+import random
 import ./grid { Cell, Mark }
 
 pub fn at(row: Size, column: Size) -> Cell { Cell { row, column } }
@@ -15,5 +16,20 @@ fn mark_of(letter: u8) -> Mark {
     'x' => :hidden
     'P' => :public
     else => panic("not a mark")
+  }
+}
+
+pub data Sample { counts: List<List<Int>>, mask: List<List<Mark>> }
+
+// A table that's small enough for the model, with marks that are drawn from `letters`.
+pub fn small_sample(seed: u64, letters: Str) -> Sample {
+  var rng = random.new(seed)
+  shapes = [(1, 3), (3, 1), (2, 2), (2, 4), (4, 2), (3, 3), (3, 3), (3, 4), (4, 3)]
+  (height, width) = shapes[rng.below(shapes.size)]
+  Sample {
+    counts: List.filled_by(height, _ => List.filled_by(width, _ => Int(rng.below(4)))),
+    mask: List.filled_by(height, _ => {
+      List.filled_by(width, _ => mark_of(letters[rng.below(letters.size)]))
+    }),
   }
 }
