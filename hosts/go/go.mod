@@ -1,0 +1,3 @@
+module smallcounts
+
+go 1.22

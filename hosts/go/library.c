@@ -1,0 +1,2 @@
+#include "lib/smallcounts_rt.c"
+#include "lib/smallcounts_try.c"

@@ -1,0 +1,121 @@
+// Package smallcounts hides the small counts in a two-way table, and enough other cells that the
+// published row and column totals can't reveal them.
+//
+// Tables and masks are slices of rows, without their totals. Rows and columns are numbered from 0.
+// The package keeps no state, so any number of goroutines may call it at once.
+package smallcounts
+
+// #cgo LDFLAGS: ${SRCDIR}/lib/libsmallcounts.a
+// #include <stdlib.h>
+// #include "lib/smallcounts.h"
+import "C"
+
+import (
+	_ "embed"
+	"fmt"
+	"runtime"
+	"unsafe"
+)
+
+// Embedding the archive makes Go's build cache notice when it changes.
+//
+//go:embed lib/libsmallcounts.a
+var _ string
+
+// A Mark is what a mask says of one cell.
+type Mark uint8
+
+const (
+	// Shown cells are to be published, but could still be hidden. It's the zero value.
+	Shown Mark = C.smallcounts_Mark_shown
+	// Hidden cells are left out of what's published.
+	Hidden Mark = C.smallcounts_Mark_hidden
+	// Public cells are known already, so hiding one would keep nothing from a reader.
+	Public Mark = C.smallcounts_Mark_public
+)
+
+// A Range is the least and the most that a cell could be. Both ends are included.
+type Range struct{ Low, High int64 }
+
+// PossibleRanges returns each cell's range, for a reader who has the totals and all the cells that
+// aren't hidden. The mask needn't be a safe one.
+func PossibleRanges(counts [][]int64, mask [][]Mark) ([][]Range, error) {
+	call := beginCall()
+	defer call.end()
+
+	masks := call.markLists(mask)
+	var result C.smallcounts_RangeListListOrInputError
+	status := C.smallcounts_try_possible_ranges(call.heap, call.counts(counts),
+		C.smallcounts_MarkListSlice{data: first(masks), size: size(masks)}, &result)
+	if status != C.smallcounts_RETURNED {
+		return nil, call.stopped()
+	}
+	if result.kind != C.smallcounts_RangeListListOrInputError_ok {
+		return nil, inputError(member[C.smallcounts_InputError](result.anon0[:]))
+	}
+	return copyRanges(member[C.smallcounts_RangeListList](result.anon0[:])), nil
+}
+
+// A call holds the memory of one call to the library: the rows that Go lends it, and the heap that
+// its answer is in. Copy the answer out before the call ends.
+type call struct {
+	heap *C.smallcounts_Heap
+	lent runtime.Pinner
+}
+
+func beginCall() *call {
+	runtime.LockOSThread() // The reason for a stop is kept by the thread that made the call.
+	return &call{heap: (*C.smallcounts_Heap)(C.calloc(1, C.sizeof_smallcounts_Heap))}
+}
+
+func (c *call) end() {
+	C.smallcounts_free_heap(c.heap)
+	C.free(unsafe.Pointer(c.heap))
+	c.lent.Unpin()
+	runtime.UnlockOSThread()
+}
+
+func (c *call) stopped() error {
+	return fmt.Errorf("%w: %s", ErrStopped, C.GoString(C.smallcounts_stopped()))
+}
+
+func (c *call) counts(rows [][]int64) C.smallcounts_IntListSlice {
+	lists := make([]C.smallcounts_IntList, len(rows))
+	for i, row := range rows {
+		c.lent.Pin(first(row))
+		lists[i] = C.smallcounts_IntList{data: (*C.int64_t)(first(row)), size: size(row)}
+	}
+	return C.smallcounts_IntListSlice{data: first(lists), size: size(lists)}
+}
+
+func (c *call) markLists(rows [][]Mark) []C.smallcounts_MarkList {
+	lists := make([]C.smallcounts_MarkList, len(rows))
+	for i, row := range rows {
+		c.lent.Pin(first(row))
+		lists[i] = C.smallcounts_MarkList{data: (*C.smallcounts_Mark)(first(row)), size: size(row)}
+	}
+	return lists
+}
+
+func copyRanges(rows *C.smallcounts_RangeListList) [][]Range {
+	ranges := make([][]Range, rows.size)
+	for i, row := range unsafe.Slice(rows.data, rows.size) {
+		ranges[i] = make([]Range, row.size)
+		for j, cell := range unsafe.Slice(row.data, row.size) {
+			ranges[i][j] = Range{Low: int64(cell.low), High: int64(cell.high)}
+		}
+	}
+	return ranges
+}
+
+// member reads a C union, which cgo presents as bytes, as one of its members.
+func member[T any](union []byte) *T { return (*T)(unsafe.Pointer(&union[0])) }
+
+func first[T any](items []T) *T {
+	if len(items) == 0 {
+		return nil
+	}
+	return &items[0]
+}
+
+func size[T any](items []T) C.size_t { return C.size_t(len(items)) }

@@ -1,0 +1,73 @@
+package smallcounts
+
+import (
+	"errors"
+	"math"
+	"reflect"
+	"strings"
+	"testing"
+)
+
+// maskOf reads a mask such as "x.. .xP", with a word for each row.
+func maskOf(picture string) [][]Mark {
+	marks := map[rune]Mark{'.': Shown, 'x': Hidden, 'P': Public}
+	var mask [][]Mark
+	for _, word := range strings.Fields(picture) {
+		var row []Mark
+		for _, letter := range word {
+			row = append(row, marks[letter])
+		}
+		mask = append(mask, row)
+	}
+	return mask
+}
+
+func expectEqual[T any](t *testing.T, got, want T) {
+	t.Helper()
+	if !reflect.DeepEqual(got, want) {
+		t.Errorf("got %v, want %v", got, want)
+	}
+}
+
+func TestPossibleRanges(t *testing.T) {
+	ranges, err := PossibleRanges([][]int64{{2, 9, 1 << 40}, {7, 8, 5}}, maskOf("xxx xxP"))
+	expectEqual(t, err, nil)
+	expectEqual(t, ranges, [][]Range{{{0, 9}, {2, 11}, {1 << 40, 1 << 40}}, {{0, 9}, {6, 15}, {5, 5}}})
+}
+
+func TestShownIsTheZeroMark(t *testing.T) {
+	expectEqual(t, Shown, 0)
+}
+
+func TestEmptyTables(t *testing.T) {
+	ranges, err := PossibleRanges(nil, nil)
+	expectEqual(t, err, nil)
+	expectEqual(t, ranges, [][]Range{})
+
+	ranges, err = PossibleRanges([][]int64{nil, {}}, [][]Mark{{}, nil})
+	expectEqual(t, err, nil)
+	expectEqual(t, ranges, [][]Range{{}, {}})
+}
+
+func TestMalformedCalls(t *testing.T) {
+	for _, test := range []struct {
+		counts [][]int64
+		mask   [][]Mark
+		want   error
+	}{
+		{[][]int64{{1, 2}, {3}}, maskOf(".. ."), ErrRaggedRows},
+		{[][]int64{{1, 2}}, nil, ErrMaskShape},
+		{[][]int64{{1, -2}}, maskOf(".."), ErrNegativeCount},
+		{[][]int64{{1, math.MaxInt64}}, maskOf(".."), ErrTotalTooLarge},
+		{[][]int64{{1, 2}}, [][]Mark{{Shown, 3}}, ErrStopped},
+	} {
+		if _, err := PossibleRanges(test.counts, test.mask); !errors.Is(err, test.want) {
+			t.Errorf("got %v, want %v", err, test.want)
+		}
+	}
+}
+
+func TestANegativeCountIsLocated(t *testing.T) {
+	_, err := PossibleRanges([][]int64{{1, 1, 1}, {1, 1, -1}}, maskOf("... ..."))
+	expectEqual(t, err.Error(), "row 1, column 2: a count is negative")
+}
