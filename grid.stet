@@ -27,3 +27,15 @@ pub fn validate(counts: [List<Int>], mask: [List<Mark>]) fails InputError {
 pub fn column_count<T>(rows: [List<T>]) -> Size {
   if rows.is_empty() { 0 } else { rows[0].size }
 }
+
+// In reading order.
+pub fn hidden_cells(mask: [List<Mark>]) -> List<Cell> {
+  var cells = List<Cell>()
+  for row, marks in mask {
+    for column, mark in marks {
+      if mark is :hidden { cells.push(Cell { row, column }) }
+    }
+  }
+
+  cells
+}

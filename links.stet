@@ -27,6 +27,10 @@ pub fn Direction.can_move(self, count: Int) -> Bool { self is :up or count > 0 }
 // column `exit`, which is the next leg's entry. All exits move one way, and all entries the other.
 pub data Leg { row: Size, entry: Size, exit: Size }
 
+pub fn cells_of(legs: [Leg]) -> List<Cell> {
+  legs.flat_map(leg => [leg.entry, leg.exit].map(column => Cell { row: leg.row, column }))
+}
+
 // How a search that began at `start` has reached each row and each column, if it has.
 pub data Trail { start: Cell, column_before: List<Size?>, row_before: List<Size?> }
 
@@ -67,6 +71,11 @@ pub fn Links.new(mask: [List<Mark>]) -> Links {
   }
 
   Links { columns_of, rows_of, mask }
+}
+
+// Returns a loop of hidden cells that lets `cell` move one way or the other, if there is one.
+pub fn Links.any_loop(self, counts: [List<Int>], cell: Cell) -> List<Leg>? {
+  @find_loop(counts, cell, :down) else @find_loop(counts, cell, :up)
 }
 
 // Returns a shortest loop of hidden cells that lets `cell` move in this direction, if there is one.

@@ -48,3 +48,19 @@ fn column_totals(rows: [List<Int>]) -> List<Int> {
 fn is_within(sums: [Int], totals: [Int]) -> Bool {
   every column, sum in sums { sum <= totals[column] }
 }
+
+// Every way to hide some more of the cells that are shown, including none of them.
+pub fn wider_masks(mask: [List<Mark>]) -> List<List<List<Mark>>> {
+  var masks: List<List<List<Mark>>> = [copy mask]
+  for row, marks in mask {
+    for column, mark in marks {
+      if mark is not :shown { continue }
+
+      var with_cell = copy masks
+      for edit wider in with_cell { wider[row][column] = :hidden }
+      masks.append(with_cell)
+    }
+  }
+
+  masks
+}

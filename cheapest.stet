@@ -1,0 +1,106 @@
+// Finds the loop through a cell that costs least to hide, by Dijkstra's algorithm.
+
+import ./grid { Cell, Mark, column_count }
+import ./links { Direction, Leg, Trail }
+
+// What readers lose: the people in the cells that are newly hidden, and to break ties, the cells.
+// The search also prices stepping back over the cell that it came by, which an Int might not hold.
+data Cost { people: i128 = 0, cells: Int = 0 }
+
+Cost is Ordered
+
+data PricedLoop { legs: List<Leg>, cost: Cost }
+
+// The loop lets `cell` move one way or the other, and has no public cell.
+pub fn cheapest_loop(counts: [List<Int>], mask: [List<Mark>], cell: Cell) -> List<Leg>? {
+  candidates = Direction.all.filter_map(direction => cheapest_toward(counts, mask, cell, direction))
+  candidates.min_by(candidate => candidate.cost)?.legs
+}
+
+fn cheapest_toward(
+  counts: [List<Int>],
+  mask: [List<Mark>],
+  cell: Cell,
+  direction: Direction,
+) -> PricedLoop? {
+  if not direction.can_move(counts[cell.row][cell.column]) { return none }
+
+  var trail = Trail.new(counts, cell), frontier = Frontier.new(counts)
+  _ = frontier.offer(:row(cell.row), Cost {})
+  while frontier.pop_cheapest() is some(Visit { line, cost }) {
+    match line {
+      :row(row) => for column, count in counts[row] {
+        if row == cell.row and column == cell.column { continue }
+        next = cost.with_cell(count, mask[row][column], direction.opposite()) else continue
+        if frontier.offer(:column(column), next) { trail.row_before[column] = row }
+      }
+      :column(column) if column == cell.column => {
+        last_row = trail.row_before[column] else panic("the search reached this column")
+        return PricedLoop { legs: trail.loop_from(last_row), cost }
+      }
+      :column(column) => for row in 0..counts.size {
+        next = cost.with_cell(counts[row][column], mask[row][column], direction) else continue
+        if frontier.offer(:row(row), next) { trail.column_before[row] = column }
+      }
+    }
+  }
+
+  none
+}
+
+// The cost of a path with one more cell, or none if that cell can't move in this direction.
+fn Cost.with_cell(self, count: Int, mark: Mark, direction: Direction) -> Cost? {
+  if not direction.can_move(count) { return none }
+
+  match mark {
+    :hidden => self
+    :shown => Cost { people: @people + count, cells: @cells + 1 }
+    :public => none
+  }
+}
+
+type Line = row(Size) | column(Size)
+
+data Visit { line: Line, cost: Cost }
+
+// The lines that are waiting for a visit, and the cheapest known path to each line.
+type Frontier { waiting: Heap<Visit>, row_costs: List<Cost?>, column_costs: List<Cost?> }
+
+fn Frontier.new(counts: [List<Int>]) -> Frontier {
+  Frontier {
+    waiting: Heap(),
+    row_costs: List.filled(counts.size, none),
+    column_costs: List.filled(column_count(counts), none),
+  }
+}
+
+// Returns true if this is the cheapest path to the line so far.
+fn Frontier.offer(edit self, line: Line, cost: Cost) -> Bool {
+  if @best_cost(line) is some(best) and best <= cost { return false }
+
+  match line {
+    :row(row) => @row_costs[row] = cost
+    :column(column) => @column_costs[column] = cost
+  }
+
+  @waiting.push(Visit { line, cost }, is_cheaper)
+  true
+}
+
+fn Frontier.pop_cheapest(edit self) -> Visit? {
+  loop {
+    visit = try @waiting.pop(is_cheaper)
+
+    // A line is queued again whenever a cheaper path to it is found.
+    if @best_cost(visit.line) == visit.cost { return visit }
+  }
+}
+
+fn Frontier.best_cost(self, line: Line) -> Cost? {
+  match line {
+    :row(row) => @row_costs[row]
+    :column(column) => @column_costs[column]
+  }
+}
+
+fn is_cheaper(a: Visit, b: Visit) -> Bool { a.cost < b.cost }
