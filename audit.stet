@@ -6,6 +6,8 @@ import ./links { Direction, Leg, Links }
 // Both ends are included.
 pub data Range { low: Int, high: Int }
 
+pub fn Range.has_two_values(self) -> Bool { @low < @high }
+
 pub fn ranges(counts: [List<Int>], mask: [List<Mark>]) -> List<List<Range>> {
   links = Links.new(mask)
 
@@ -21,6 +23,11 @@ pub fn ranges(counts: [List<Int>], mask: [List<Mark>]) -> List<List<Range>> {
   }
 
   all
+}
+
+pub fn range_of(counts: [List<Int>], mask: [List<Mark>], cell: Cell) -> Range {
+  var guess = copy counts
+  explore(edit guess, Links.new(mask), cell)
 }
 
 fn explore(edit guess: List<List<Int>>, links: Links, cell: Cell) -> Range {

@@ -7,7 +7,12 @@ pub data Cell { row: Size, column: Size }
 // `public` one is known already, so hiding it would keep nothing from a reader.
 pub type Mark = shown | hidden | public
 
-pub type InputError = ragged_rows | wrong_mask_shape | negative_count(Cell) | total_too_large
+pub type InputError =
+  | ragged_rows
+  | wrong_mask_shape
+  | negative_count(Cell)
+  | total_too_large
+  | threshold_below_one
 
 // Once this has passed, no sum of a table's cells can overflow.
 pub fn validate(counts: [List<Int>], mask: [List<Mark>]) fails InputError {

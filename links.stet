@@ -56,7 +56,11 @@ pub fn Trail.loop_from(self, last_row: Size) -> List<Leg> {
 }
 
 // A mask's hidden cells, listed by row and by column.
-pub type Links { columns_of: List<List<Size>>, rows_of: List<List<Size>>, mask: List<List<Mark>> }
+pub type Links {
+  columns_of: List<List<Size>>,
+  rows_of: List<List<Size>>,
+  pub readonly mask: List<List<Mark>>,
+}
 
 pub fn Links.new(mask: [List<Mark>]) -> Links {
   var columns_of = List.filled(mask.size, List<Size>())
@@ -71,6 +75,12 @@ pub fn Links.new(mask: [List<Mark>]) -> Links {
   }
 
   Links { columns_of, rows_of, mask }
+}
+
+pub fn Links.hide(edit self, cell: Cell) {
+  @mask[cell.row][cell.column] = :hidden
+  @columns_of[cell.row].push(cell.column)
+  @rows_of[cell.column].push(cell.row)
 }
 
 // Returns a loop of hidden cells that lets `cell` move one way or the other, if there is one.

@@ -4,6 +4,7 @@
 pub module
 
 import ./audit
+import ./complement
 import ./grid
 
 pub type Cell = grid.Cell
@@ -11,10 +12,90 @@ pub type Mark = grid.Mark
 pub type InputError = grid.InputError
 pub type Range = audit.Range
 
+// A cell that has to be hidden, and that no mask can protect.
+pub data Refusal { cell: Cell, reason: Reason }
+
+pub type Reason =
+  | already_public      // Its count is small, but it's marked as public.
+  | needs_public_cell   // It could be protected, but only by hiding a cell that's public.
+  | revealed_by_totals  // The totals would give it away even if every cell were hidden.
+
+// Hides each nonzero count below the threshold, and enough other cells that every hidden cell has
+// at least two possible values. Returns each cell's range. If it fails, the mask is untouched.
+export fn protect(
+  counts: [List<Int>],
+  threshold: Int,
+  edit mask: List<List<Mark>>,
+) -> List<List<Range>> fails InputError | Refusal {
+  // A threshold that was left at zero by mistake would publish every count.
+  if threshold < 1 { fail InputError.threshold_below_one }
+  grid.validate(counts, mask)
+
+  var proposed = with_small_counts_hidden(counts, threshold, mask)
+  extra_cells = complement.choose(counts, proposed) catch stuck {
+    fail Refusal { cell: stuck.cell, reason: why_exposed(counts, mask, stuck.cell) }
+  }
+
+  hide_all(edit proposed, extra_cells)
+
+  ranges = audit.ranges(counts, proposed)
+  if not leaves_doubt(proposed, ranges) { panic("a hidden cell was left exposed") }
+
+  mask = proposed
+  ranges
+}
+
 // For each cell, the least and the most that it could be, for a reader who has the totals and all
 // the cells that aren't hidden. The mask needn't be a safe one.
 export fn possible_ranges(counts: [List<Int>], mask: [List<Mark>]) -> List<List<Range>>
     fails InputError {
   grid.validate(counts, mask)
   audit.ranges(counts, mask)
+}
+
+fn with_small_counts_hidden(
+  counts: [List<Int>],
+  threshold: Int,
+  mask: [List<Mark>],
+) -> List<List<Mark>> fails Refusal {
+  var marked = copy mask
+  for row in 0..counts.size {
+    for column, count in counts[row] {
+      if count == 0 or count >= threshold { continue }
+      if mask[row][column] is :public {
+        fail Refusal { cell: Cell { row, column }, reason: :already_public }
+      }
+
+      marked[row][column] = :hidden
+    }
+  }
+
+  marked
+}
+
+fn hide_all(edit mask: List<List<Mark>>, cells: [Cell]) {
+  for cell in cells {
+    if mask[cell.row][cell.column] is :public { panic("a public cell was chosen") }
+    mask[cell.row][cell.column] = :hidden
+  }
+}
+
+// Explains a cell that the search found no loop for, once the audit agrees that it has none.
+fn why_exposed(counts: [List<Int>], mask: [List<Mark>], cell: Cell) -> Reason {
+  all_but_public =
+    mask.map(row => row.map(mark => if mark is :public { mark } else { Mark.hidden }))
+  if audit.range_of(counts, all_but_public, cell).has_two_values() { panic("a loop was missed") }
+
+  all = mask.map(row => row.map(_ => Mark.hidden))
+  if audit.range_of(counts, all, cell).has_two_values() {
+    :needs_public_cell
+  } else {
+    :revealed_by_totals
+  }
+}
+
+fn leaves_doubt(mask: [List<Mark>], ranges: [List<Range>]) -> Bool {
+  every row, marks in mask {
+    every column, mark in marks { mark is not :hidden or ranges[row][column].has_two_values() }
+  }
 }

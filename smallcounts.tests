@@ -1,5 +1,5 @@
 import ./model
-import ./samples { at, mask_of, small_sample }
+import ./samples { Sample, at, mask_of, small_sample }
 
 fn describe(ranges: [List<Range>]) -> Text {
   ranges.map(row => row.map(describe_range).join(" ")).join(" / ")
@@ -40,4 +40,106 @@ test "a range holds just the values that a reader finds by trying every table" (
 
 fn values_in(range: Range) -> List<Int> {
   List.filled_by(range.high - range.low + 1, offset => range.low + offset)
+}
+
+// The mask that `protect` makes of a picture, with a threshold of 5.
+fn protected(counts: [List<Int>], picture: Str) -> List<List<Mark>> {
+  var mask = mask_of(picture)
+  _ = protect(counts, 5, edit mask)
+  mask
+}
+
+test "a small count is hidden with the cheapest loop, and the ranges are reported" {
+  var mask = mask_of("... ... ...")
+  ranges = protect([[2, 50, 10], [60, 70, 80], [12, 90, 11]], 5, edit mask)
+  expect mask == mask_of("x.x ... x.x")
+  expect describe(ranges) == "0-12 50 0-12 / 60 70 80 / 2-14 90 9-21"
+}
+
+test "small means from 1 to just below the threshold" {
+  expect protected([[each(1, 4), 9], [9, 9]], ".. ..") == mask_of("xx xx")
+  expect protected([[each(0, 5), 9], [9, 9]], ".. ..") == mask_of(".. ..")
+}
+
+test "small counts that protect each other need no more" {
+  expect protected([[1, 2, 9], [3, 4, 9], [9, 9, 9]], "... ... ...") == mask_of("xx. xx. ...")
+}
+
+test "a cell that the office hid is protected too" {
+  expect protected([[each(0, 50), 9], [9, 9]], "x. ..") == mask_of("xx xx")
+}
+
+test "zeros are hidden where a loop needs them" {
+  expect protected([[2, 0], [0, 9]], ".. ..") == mask_of("xx xx")
+}
+
+test "a cell that only joins two loops gets a loop of its own" {
+  counts: List<List<Int>> = [[1, 1, 9, 9], [1, 1, 1, 9], [9, 9, 1, 1], [6, 9, 1, 1]]
+  expect protected(counts, ".... .... .... ....") == mask_of("xx.. xxx. ..xx x.xx")
+}
+
+test "if protection needs a public cell, the mask stays untouched" {
+  // The first small count can be protected, and the second can't.
+  var mask = mask_of("..P ..P PP.")
+  expect protect([[1, 9, 9], [9, 9, 9], [9, 9, 2]], 5, edit mask) fails Refusal {
+    cell: Cell { row: 2, column: 2 },
+    reason: :needs_public_cell,
+  }
+
+  expect mask == mask_of("..P ..P PP.")
+}
+
+test "a small count that's public is refused" {
+  expect protected([[9, 2], [9, 9]], ".P ..") fails Refusal {
+    cell: Cell { row: 0, column: 1 },
+    reason: :already_public,
+  }
+}
+
+test "a cell that the totals give away is refused" {
+  expect protected([[2, 9]], "..") fails Refusal { reason: :revealed_by_totals, .. }
+  expect protected([[2], [9]], ". .") fails Refusal { reason: :revealed_by_totals, .. }
+  expect protected([[2, 9], [0, 0]], ".. .P") fails Refusal { reason: :revealed_by_totals, .. }
+  expect protected([[0, 0], [9, 9]], "x. ..") fails Refusal { reason: :revealed_by_totals, .. }
+}
+
+test "a threshold has to be at least 1, which hides nothing" {
+  var mask = mask_of(".. ..")
+  expect protect([[1, 1], [1, 1]], each(0, -1), edit mask) fails InputError.threshold_below_one
+  expect describe(protect([[1, 1], [1, 1]], 1, edit mask)) == "1 1 / 1 1"
+}
+
+test "an empty table needs no protection" { expect protected([], "").is_empty() }
+
+test "a reader who tries every table agrees with each mask and each refusal" (seed: u64) {
+  Sample { counts, mask } = small_sample(seed, "..........xP")
+  var after = copy mask
+  ranges = protect(counts, 2, edit after) catch Refusal { cell, reason } {
+    expect after == mask
+    expect counts[cell.row][cell.column] == 1 or mask[cell.row][cell.column] is :hidden
+    expect model_reason(counts, mask, cell) == reason
+    return
+  }
+
+  values = model.possible_values(counts, after)
+  expect ranges.map(row => row.map(values_in)) == values
+  for row, marks in after {
+    for column, mark in marks {
+      if counts[row][column] == 1 { expect mark is :hidden }
+      if mark is :hidden { expect values[row][column].size >= 2 }
+      if mark != mask[row][column] { expect mask[row][column] is :shown and mark is :hidden }
+    }
+  }
+}
+
+// Why no mask can protect a cell, or none if one can.
+fn model_reason(counts: [List<Int>], mask: [List<Mark>], cell: Cell) -> Reason? {
+  if mask[cell.row][cell.column] is :public { return :already_public }
+
+  widest = model.wider_masks(mask).last() else panic("the mask itself is one")
+  if model.possible_values(counts, widest)[cell.row][cell.column].size >= 2 { return none }
+
+  blank = List.filled(counts.size, List.filled(counts[0].size, Mark.hidden))
+  is_fixed = model.possible_values(counts, blank)[cell.row][cell.column].size == 1
+  if is_fixed { :revealed_by_totals } else { :needs_public_cell }
 }
