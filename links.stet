@@ -83,6 +83,12 @@ pub fn Links.hide(edit self, cell: Cell) {
   @rows_of[cell.column].push(cell.row)
 }
 
+pub fn Links.show(edit self, cell: Cell) {
+  @mask[cell.row][cell.column] = :shown
+  @columns_of[cell.row].retain(column => column != cell.column)
+  @rows_of[cell.column].retain(row => row != cell.row)
+}
+
 // Returns a loop of hidden cells that lets `cell` move one way or the other, if there is one.
 pub fn Links.any_loop(self, counts: [List<Int>], cell: Cell) -> List<Leg>? {
   @find_loop(counts, cell, :down) else @find_loop(counts, cell, :up)

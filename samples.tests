@@ -26,8 +26,18 @@ pub fn small_sample(seed: u64, letters: Str) -> Sample {
   var rng = random.new(seed)
   shapes = [(1, 3), (3, 1), (2, 2), (2, 4), (4, 2), (3, 3), (3, 3), (3, 4), (4, 3)]
   (height, width) = shapes[rng.below(shapes.size)]
+  draw_sample(edit rng, height, width, 3, letters)
+}
+
+pub fn draw_sample(
+  edit rng: random.Rng,
+  height: Size,
+  width: Size,
+  max_count: Size,
+  letters: Str,
+) -> Sample {
   Sample {
-    counts: List.filled_by(height, _ => List.filled_by(width, _ => Int(rng.below(4)))),
+    counts: List.filled_by(height, _ => List.filled_by(width, _ => Int(rng.below(max_count + 1)))),
     mask: List.filled_by(height, _ => {
       List.filled_by(width, _ => mark_of(letters[rng.below(letters.size)]))
     }),

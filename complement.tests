@@ -1,0 +1,39 @@
+import random
+import ./audit
+import ./samples { Sample, at, draw_sample, mask_of }
+
+test "cells that a later loop makes unnecessary are given back" {
+  // The 1's cheapest loop is the three 5s. But the 2 needs both 50s, which protect the 1 as well.
+  counts: List<List<Int>> = [[1, 5, 50], [5, 5, 90], [50, 90, 2]]
+  expect Set.of(choose(counts, mask_of("x.. ... ..x"))) == Set.of([at(0, 2), at(2, 0)])
+}
+
+test "the chosen cells are enough, and none of them can be spared" (seed: u64) {
+  var rng = random.new(seed)
+  Sample { counts, mask } = draw_sample(edit rng, 8, 7, 9, "........xP")
+  var wider = copy mask
+  extras = choose(counts, mask) catch stuck {
+    for edit row in wider {
+      for edit mark in row {
+        if mark is :shown { mark = :hidden }
+      }
+    }
+
+    expect not audit.range_of(counts, wider, stuck.cell).has_two_values()
+    return
+  }
+
+  for extra in extras { wider[extra.row][extra.column] = :hidden }
+  expect are_protected(counts, wider, hidden_cells(wider))
+
+  for extra in extras {
+    var narrower = copy wider
+    narrower[extra.row][extra.column] = :shown
+    expect not are_protected(counts, narrower, hidden_cells(mask))
+  }
+}
+
+fn are_protected(counts: [List<Int>], mask: [List<Mark>], cells: [Cell]) -> Bool {
+  ranges = audit.ranges(counts, mask)
+  cells.all(cell => ranges[cell.row][cell.column].has_two_values())
+}
