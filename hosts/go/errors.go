@@ -14,11 +14,55 @@ var (
 	ErrMaskShape     = errors.New("the mask doesn't have the table's shape")
 	ErrNegativeCount = errors.New("a count is negative")
 	ErrTotalTooLarge = errors.New("the table's total doesn't fit in an int64")
+	ErrThreshold     = errors.New("the threshold is below 1")
 )
 
 // ErrStopped means that the library couldn't finish the call: a Mark wasn't one of the three,
 // memory ran out, or one of its own checks found a bug.
 var ErrStopped = errors.New("the call was stopped")
+
+// A Refusal names a cell that has to be hidden, and that no mask can protect. Its message leaves
+// out the count, since it may end up in a log.
+type Refusal struct {
+	Row, Column int
+	Reason      Reason
+}
+
+func (r *Refusal) Error() string {
+	return fmt.Sprintf("can't protect row %d, column %d: %v", r.Row, r.Column, r.Reason)
+}
+
+// A Reason says why a cell can't be protected.
+type Reason uint8
+
+const (
+	// AlreadyPublic means that the cell's count is small, but it's marked as Public.
+	AlreadyPublic Reason = C.smallcounts_Reason_already_public
+	// NeedsPublicCell means that it could be protected, but only by hiding a Public cell.
+	NeedsPublicCell Reason = C.smallcounts_Reason_needs_public_cell
+	// RevealedByTotals means that the totals would give it away even if every cell were hidden.
+	RevealedByTotals Reason = C.smallcounts_Reason_revealed_by_totals
+)
+
+func (r Reason) String() string {
+	switch r {
+	case AlreadyPublic:
+		return "it's already public"
+	case NeedsPublicCell:
+		return "a public cell would have to be hidden"
+	case RevealedByTotals:
+		return "the totals alone reveal it"
+	}
+	return fmt.Sprintf("Reason(%d)", uint8(r))
+}
+
+func protectError(failure *C.smallcounts_InputErrorOrRefusal) error {
+	if failure.kind == C.smallcounts_InputErrorOrRefusal_InputError {
+		return inputError(member[C.smallcounts_InputError](failure.anon0[:]))
+	}
+	refusal := member[C.smallcounts_Refusal](failure.anon0[:])
+	return &Refusal{int(refusal.cell.row), int(refusal.cell.column), Reason(refusal.reason)}
+}
 
 func inputError(failure *C.smallcounts_InputError) error {
 	switch failure.kind {
@@ -31,6 +75,8 @@ func inputError(failure *C.smallcounts_InputError) error {
 		return fmt.Errorf("row %d, column %d: %w", cell.row, cell.column, ErrNegativeCount)
 	case C.smallcounts_InputError_total_too_large:
 		return ErrTotalTooLarge
+	case C.smallcounts_InputError_threshold_below_one:
+		return ErrThreshold
 	}
 	panic(fmt.Sprintf("smallcounts: unknown input error %d", failure.kind))
 }

@@ -37,6 +37,46 @@ const (
 // A Range is the least and the most that a cell could be. Both ends are included.
 type Range struct{ Low, High int64 }
 
+// NewMask returns a mask of the table's shape in which every cell is Shown.
+func NewMask(counts [][]int64) [][]Mark {
+	mask := make([][]Mark, len(counts))
+	for i, row := range counts {
+		mask[i] = make([]Mark, len(row))
+	}
+	return mask
+}
+
+// Protect marks each nonzero count below the threshold as Hidden, along with enough other cells
+// that every hidden cell has at least two possible values. It returns each cell's range. The
+// mask's rows mustn't share memory with each other.
+//
+// After an error the mask is untouched, and the table isn't safe to publish with it. The error is
+// a *Refusal if no mask could protect the table.
+func Protect(counts [][]int64, threshold int64, mask [][]Mark) ([][]Range, error) {
+	call := beginCall()
+	defer call.end()
+
+	// The library edits its own copy of a list that it's lent, and points newMask at that.
+	masks := call.markLists(mask)
+	call.lent.Pin(first(masks))
+	newMask := C.smallcounts_MarkListList{data: first(masks), size: size(masks)}
+
+	var result C.smallcounts_RangeListListOrInputErrorOrRefusal
+	status := C.smallcounts_try_protect(call.heap, call.counts(counts), C.int64_t(threshold),
+		&newMask, &result)
+	if status != C.smallcounts_RETURNED {
+		return nil, call.stopped()
+	}
+	if result.kind != C.smallcounts_RangeListListOrInputErrorOrRefusal_ok {
+		return nil, protectError(member[C.smallcounts_InputErrorOrRefusal](result.anon0[:]))
+	}
+
+	for i, row := range unsafe.Slice(newMask.data, newMask.size) {
+		copy(mask[i], unsafe.Slice((*Mark)(row.data), row.size))
+	}
+	return copyRanges(member[C.smallcounts_RangeListList](result.anon0[:])), nil
+}
+
 // PossibleRanges returns each cell's range, for a reader who has the totals and all the cells that
 // aren't hidden. The mask needn't be a safe one.
 func PossibleRanges(counts [][]int64, mask [][]Mark) ([][]Range, error) {

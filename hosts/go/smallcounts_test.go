@@ -71,3 +71,49 @@ func TestANegativeCountIsLocated(t *testing.T) {
 	_, err := PossibleRanges([][]int64{{1, 1, 1}, {1, 1, -1}}, maskOf("... ..."))
 	expectEqual(t, err.Error(), "row 1, column 2: a count is negative")
 }
+
+func TestProtectEditsOnlyTheMask(t *testing.T) {
+	counts := [][]int64{{2, 50, 10}, {60, 70, 80}, {12, 90, 11}}
+	mask := maskOf("... .P. ...")
+	ranges, err := Protect(counts, 5, mask)
+	expectEqual(t, err, nil)
+	expectEqual(t, mask, maskOf("x.x .P. x.x"))
+	expectEqual(t, ranges[2], []Range{{2, 14}, {90, 90}, {9, 21}})
+	expectEqual(t, counts, [][]int64{{2, 50, 10}, {60, 70, 80}, {12, 90, 11}})
+}
+
+func TestProtectAcceptsEmptyTables(t *testing.T) {
+	for _, counts := range [][][]int64{nil, {nil, {}}} {
+		ranges, err := Protect(counts, 5, NewMask(counts))
+		expectEqual(t, err, nil)
+		expectEqual(t, len(ranges), len(counts))
+	}
+}
+
+func TestAnErrorLeavesTheMaskUntouched(t *testing.T) {
+	for _, test := range []struct {
+		counts    [][]int64
+		threshold int64
+		mask      string
+		want      error
+	}{
+		{[][]int64{{1, 9, 9}, {9, 9, 2}}, 5, "... ..P", &Refusal{1, 2, AlreadyPublic}},
+		{[][]int64{{1, 9, 9}, {9, 9, 2}}, 5, "..P ...", &Refusal{1, 2, NeedsPublicCell}},
+		{[][]int64{{9, 2}}, 5, "..", &Refusal{0, 1, RevealedByTotals}},
+		{[][]int64{{1, 9}, {9, 9}}, 0, ".. ..", ErrThreshold},
+		{[][]int64{{1, 9}, {9, 9}}, 5, "..", ErrMaskShape},
+	} {
+		mask := maskOf(test.mask)
+		ranges, err := Protect(test.counts, test.threshold, mask)
+		expectEqual(t, err, test.want)
+		expectEqual(t, ranges, nil)
+		expectEqual(t, mask, maskOf(test.mask))
+	}
+}
+
+func TestAnUnknownMarkLeavesTheMaskUntouched(t *testing.T) {
+	mask := [][]Mark{{Shown, Shown}, {Shown, 7}}
+	_, err := Protect([][]int64{{1, 9}, {9, 9}}, 5, mask)
+	expectEqual(t, errors.Is(err, ErrStopped), true)
+	expectEqual(t, mask, [][]Mark{{Shown, Shown}, {Shown, 7}})
+}
