@@ -10,7 +10,7 @@ test "cells that a later loop makes unnecessary are given back" {
 
 test "the chosen cells are enough, and none of them can be spared" (seed: u64) {
   var rng = random.new(seed)
-  Sample { counts, mask } = draw_sample(edit rng, 8, 7, 9, "........xP")
+  Sample { counts, mask } = draw_sample(edit rng, 8, 7, 9, each("........xP", "....xPPPP"))
   var wider = copy mask
   extras = choose(counts, mask) catch stuck {
     for edit row in wider {
