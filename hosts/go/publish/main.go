@@ -1,0 +1,118 @@
+// Publish reads a CSV table of counts from standard input, and prints it with its totals, and with
+// its small counts hidden.
+//
+// The first row and the first column are labels. A count that ends in "!" is already public.
+package main
+
+import (
+	"encoding/csv"
+	"errors"
+	"flag"
+	"fmt"
+	"io"
+	"os"
+	"strconv"
+	"strings"
+
+	"smallcounts"
+)
+
+type table struct {
+	header    []string
+	rowLabels []string
+	counts    [][]int64
+	mask      [][]smallcounts.Mark
+}
+
+func main() {
+	threshold := flag.Int64("threshold", 5, "hide nonzero counts below this")
+	showRanges := flag.Bool("ranges", false, "print each hidden cell's range in place of x")
+	flag.Parse()
+
+	if err := publish(os.Stdin, os.Stdout, *threshold, *showRanges); err != nil {
+		fmt.Fprintln(os.Stderr, "publish:", err)
+		os.Exit(1)
+	}
+}
+
+func publish(input io.Reader, output io.Writer, threshold int64, showRanges bool) error {
+	t, err := readTable(input)
+	if err != nil {
+		return err
+	}
+
+	ranges, err := smallcounts.Protect(t.counts, threshold, t.mask)
+	var refusal *smallcounts.Refusal
+	if errors.As(err, &refusal) {
+		return fmt.Errorf("can't protect %s: %v", t.cellName(refusal.Row, refusal.Column), refusal.Reason)
+	}
+	if err != nil {
+		return err
+	}
+	return csv.NewWriter(output).WriteAll(t.published(ranges, showRanges))
+}
+
+func readTable(input io.Reader) (*table, error) {
+	records, err := csv.NewReader(input).ReadAll()
+	if err != nil {
+		return nil, err
+	}
+	// A file with another separator would pass for one column of labels, and be printed in full.
+	if len(records) == 0 || len(records[0]) < 2 {
+		return nil, errors.New("expected a header with at least two columns, separated by commas")
+	}
+
+	t := &table{header: records[0]}
+	for i, record := range records[1:] {
+		t.rowLabels = append(t.rowLabels, record[0])
+		counts, marks := make([]int64, len(record)-1), make([]smallcounts.Mark, len(record)-1)
+		for j, field := range record[1:] {
+			digits, isPublic := strings.CutSuffix(strings.TrimSpace(field), "!")
+			if isPublic {
+				marks[j] = smallcounts.Public
+			}
+			if counts[j], err = strconv.ParseInt(digits, 10, 64); err != nil {
+				return nil, fmt.Errorf("%s isn't a count", t.cellName(i, j))
+			}
+		}
+		t.counts, t.mask = append(t.counts, counts), append(t.mask, marks)
+	}
+	return t, nil
+}
+
+func (t *table) cellName(row, column int) string {
+	return fmt.Sprintf("%s (%s)", t.rowLabels[row], t.header[column+1])
+}
+
+func (t *table) published(ranges [][]smallcounts.Range, showRanges bool) [][]string {
+	records := [][]string{append(t.header, "total")}
+	columnTotals := make([]int64, len(t.header)-1)
+	for i, row := range t.counts {
+		record := []string{t.rowLabels[i]}
+		for j, count := range row {
+			columnTotals[j] += count
+			switch {
+			case t.mask[i][j] != smallcounts.Hidden:
+				record = append(record, fmt.Sprint(count))
+			case showRanges:
+				record = append(record, fmt.Sprintf("%d..%d", ranges[i][j].Low, ranges[i][j].High))
+			default:
+				record = append(record, "x")
+			}
+		}
+		records = append(records, append(record, fmt.Sprint(sum(row))))
+	}
+
+	totals := []string{"total"}
+	for _, total := range columnTotals {
+		totals = append(totals, fmt.Sprint(total))
+	}
+	return append(records, append(totals, fmt.Sprint(sum(columnTotals))))
+}
+
+func sum(counts []int64) (total int64) {
+	for _, count := range counts {
+		total += count
+	}
+	return total
+}

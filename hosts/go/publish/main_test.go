@@ -1,0 +1,55 @@
+package main
+
+import (
+	_ "embed"
+	"strings"
+	"testing"
+)
+
+//go:embed counties.csv
+var counties string
+
+func TestPublishesTheSample(t *testing.T) {
+	const want = `county,under 18,18 to 64,65 to 84,85 and over,total
+Alder,5210,14880,3120,410,23620
+Birch,840,2310,655,71,3876
+Cedar,x,301,88,x,488
+Dunes,x,41,17,x,60
+Elk Flat,28,115,46,9,198
+total,6176,17647,3926,493,28242
+`
+	var output strings.Builder
+	err := publish(strings.NewReader(counties), &output, 5, false)
+	if err != nil || output.String() != want {
+		t.Errorf("got %v and\n%s", err, &output)
+	}
+}
+
+func TestPrintsRanges(t *testing.T) {
+	const want = "\nCedar,96..98,301,88,1..3,488\nDunes,0..2,41,17,0..2,60\n"
+	var output strings.Builder
+	err := publish(strings.NewReader(counties), &output, 5, true)
+	if err != nil || !strings.Contains(output.String(), want) {
+		t.Errorf("got %v and\n%s", err, &output)
+	}
+}
+
+func TestPrintsNothingAfterAnError(t *testing.T) {
+	const noHeader = "expected a header with at least two columns, separated by commas"
+	for _, test := range []struct{ input, want string }{
+		{",young,old\nAsh,9,2\nOak,9!,9\n", "can't protect Ash (old): a public cell would have to be hidden"},
+		{",young,old\nAsh,9,9\nOak,2!,9\n", "can't protect Oak (young): it's already public"},
+		{",young,old\nAsh,9,2\n", "can't protect Ash (old): the totals alone reveal it"},
+		{",young,old\nAsh,9,2.5\n", "Ash (old) isn't a count"},
+		{",young,old\nAsh,9,-2\n", "row 0, column 1: a count is negative"},
+		{",young,old\nAsh,9\n", "record on line 2: wrong number of fields"},
+		{";young;old\nAsh;9;2\n", noHeader},
+		{"", noHeader},
+	} {
+		var output strings.Builder
+		err := publish(strings.NewReader(test.input), &output, 5, false)
+		if err == nil || err.Error() != test.want || output.Len() > 0 {
+			t.Errorf("%q: got %v and %q, want %s", test.input, err, &output, test.want)
+		}
+	}
+}
