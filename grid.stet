@@ -14,15 +14,44 @@ pub type InputError =
   | total_too_large
   | threshold_below_one
 
+pub spec fn width_of<T: Exact>(rows: [List<T>]) -> Int {
+  if rows.size == 0 { 0 } else { rows[0].size }
+}
+
+// Whether both are rectangles, with the same height and width.
+pub spec fn same_shape<A: Exact, B: Exact>(a: [List<A>], b: [List<B>]) -> Bool {
+  a.size == b.size
+    and width_of(a) == width_of(b)
+    and every row in 0..a.size { a[row].size == width_of(a) and b[row].size == width_of(a) }
+}
+
+pub spec fn is_well_formed(counts: [List<Int>], mask: [List<Mark>]) -> Bool {
+  same_shape(counts, mask) and every row in counts {
+    every count in row { count >= 0 }
+  }
+}
+
+pub spec fn grand_total(counts: [List<Int>]) -> Int { counts.sum(row => row.sum()) }
+
 // Once this has passed, no sum of a table's cells can overflow.
 pub fn validate(counts: [List<Int>], mask: [List<Mark>]) fails InputError {
+  claim succeeds == (is_well_formed(counts, mask) and grand_total(counts) <= Int.max_value())
+
   width = column_count(counts)
   if counts.any(row => row.size != width) { fail :ragged_rows }
   if mask.size != counts.size or mask.any(row => row.size != width) { fail :wrong_mask_shape }
 
   var total = 0
   for row in 0..counts.size {
+    invariant total == grand_total(counts[..row])
+    invariant every done in 0..row {
+      every count in counts[done] { count >= 0 }
+    }
+
     for column, count in counts[row] {
+      invariant total == grand_total(counts[..row]) + counts[row][..column].sum()
+      invariant every done in 0..column { counts[row][done] >= 0 }
+
       if count < 0 { fail :negative_count(Cell { row, column }) }
       total = total.checked_add(count) else fail :total_too_large
     }

@@ -5,7 +5,7 @@ pub module
 
 import ./audit
 import ./complement
-import ./grid
+import ./grid { grand_total, is_well_formed, same_shape, width_of }
 
 pub type Cell = grid.Cell
 pub type Mark = grid.Mark
@@ -27,6 +27,14 @@ export fn protect(
   threshold: Int,
   edit mask: List<List<Mark>>,
 ) -> List<List<Range>> fails InputError | Refusal {
+  claim if fails { mask == old mask }
+  claim (fails InputError)
+    == not (threshold >= 1
+      and is_well_formed(counts, old mask)
+      and grand_total(counts) <= Int.max_value())
+  claim if succeeds { only_hides_shown_cells(old mask, mask) }
+  claim if succeeds { hides_small_counts(counts, threshold, mask) }
+
   // A threshold that was left at zero by mistake would publish every count.
   if threshold < 1 { fail InputError.threshold_below_one }
   grid.validate(counts, mask)
@@ -53,11 +61,32 @@ export fn possible_ranges(counts: [List<Int>], mask: [List<Mark>]) -> List<List<
   audit.ranges(counts, mask)
 }
 
+spec fn only_hides_shown_cells(before: [List<Mark>], after: [List<Mark>]) -> Bool {
+  same_shape(before, after) and every row in 0..before.size {
+    every column, mark in before[row] {
+      after[row][column] == mark or (mark is :shown and after[row][column] is :hidden)
+    }
+  }
+}
+
+spec fn hides_small_counts(counts: [List<Int>], threshold: Int, mask: [List<Mark>]) -> Bool {
+  same_shape(counts, mask) and every row in 0..counts.size {
+    every column, count in counts[row] {
+      if 0 < count < threshold { mask[row][column] is :hidden }
+    }
+  }
+}
+
 fn with_small_counts_hidden(
   counts: [List<Int>],
   threshold: Int,
   mask: [List<Mark>],
 ) -> List<List<Mark>> fails Refusal {
+  proved require is_well_formed(counts, mask)
+  claim if succeeds {
+    only_hides_shown_cells(mask, result) and hides_small_counts(counts, threshold, result)
+  }
+
   var marked = copy mask
   for row in 0..counts.size {
     for column, count in counts[row] {
@@ -74,6 +103,9 @@ fn with_small_counts_hidden(
 }
 
 fn hide_all(edit mask: List<List<Mark>>, cells: [Cell]) {
+  proved require same_shape(mask, mask)
+  claim only_hides_shown_cells(old mask, mask)
+
   for cell in cells {
     if mask[cell.row][cell.column] is :public { panic("a public cell was chosen") }
     mask[cell.row][cell.column] = :hidden
