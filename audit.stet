@@ -1,22 +1,55 @@
 // Works out what a reader could: the least and the most that each cell can be.
 
-import ./grid { Cell, Mark }
-import ./links { Direction, Leg, Links }
+import ./grid { Cell, Mark, is_well_formed, same_shape, width_of, is_hidden }
+import ./links { Direction, Leg, Links, is_loop }
+import ./reader { column_total, count_at, is_consistent, is_inside, is_possible }
 
 // Both ends are included.
 pub data Range { low: Int, high: Int }
 
 pub fn Range.has_two_values(self) -> Bool { @low < @high }
 
+pub spec fn Range.has_possible_ends(
+  self,
+  counts: [List<Int>],
+  mask: [List<Mark>],
+  cell: Cell,
+) -> Bool {
+  is_possible(counts, mask, cell, @low) and is_possible(counts, mask, cell, @high)
+}
+
 pub fn ranges(counts: [List<Int>], mask: [List<Mark>]) -> List<List<Range>> {
+  proved require is_well_formed(counts, mask)
+  claim same_shape(result, counts)
+  claim every cell: Cell {
+    if is_inside(result, cell) {
+      result[cell.row][cell.column].has_possible_ends(counts, mask, cell)
+    }
+  }
+
   links = Links.new(mask)
 
   // Any table that fits what's published gives the same ranges, so the guess is never reset.
   var guess = copy counts, all = List<List<Range>>()
   for row in 0..counts.size {
+    invariant is_consistent(guess, counts, mask)
+    invariant all.size == row and every done in all { done.size == width_of(counts) }
+    invariant every cell: Cell {
+      if is_inside(all, cell) {
+        all[cell.row][cell.column].has_possible_ends(counts, mask, cell)
+      }
+    }
+
     var in_row = List<Range>()
     for column in 0..counts[row].size {
-      in_row.push(explore(edit guess, links, Cell { row, column }))
+      invariant is_consistent(guess, counts, mask) and in_row.size == column
+      invariant every cell: Cell {
+        if cell.row == row and cell.column < column {
+          in_row[cell.column].has_possible_ends(counts, mask, cell)
+        }
+      }
+
+      in_row.push(explore(edit guess, links, Cell { row, column }, proof_only(counts)))
     }
 
     all.push(in_row)
@@ -25,14 +58,58 @@ pub fn ranges(counts: [List<Int>], mask: [List<Mark>]) -> List<List<Range>> {
   all
 }
 
-pub fn range_of(counts: [List<Int>], mask: [List<Mark>], cell: Cell) -> Range {
-  var guess = copy counts
-  explore(edit guess, Links.new(mask), cell)
+// Returns the ranges of a mask that's meant to be safe, and panics if it isn't.
+pub fn confirm_safe(counts: [List<Int>], mask: [List<Mark>]) -> List<List<Range>> {
+  proved require is_well_formed(counts, mask)
+  claim reader.is_safe(counts, mask)
+
+  all = ranges(counts, mask)
+  if not leaves_doubt(mask, all) { panic("a hidden cell was left exposed") }
+
+  prove every cell: Cell {
+    if is_hidden(mask, cell.row, cell.column) { reader.is_in_doubt(counts, mask, cell) }
+  } by {
+    prove is_inside(all, cell)
+    range = all[cell.row][cell.column]
+    prove range.low < range.high
+    prove range.has_possible_ends(counts, mask, cell)
+    reader.two_values_leave_doubt(counts, mask, cell, range.low, range.high)
+  }
+
+  all
 }
 
-fn explore(edit guess: List<List<Int>>, links: Links, cell: Cell) -> Range {
-  low = push_to_limit(edit guess, links, cell, :down)
-  high = push_to_limit(edit guess, links, cell, :up)
+fn leaves_doubt(mask: [List<Mark>], all: [List<Range>]) -> Bool {
+  claim every cell: Cell {
+    if result and is_inside(all, cell) and is_hidden(mask, cell.row, cell.column) {
+      all[cell.row][cell.column].has_two_values()
+    }
+  }
+
+  every row in 0..all.size {
+    every column, range in all[row] { mask[row][column] is not :hidden or range.has_two_values() }
+  }
+}
+
+pub fn range_of(counts: [List<Int>], mask: [List<Mark>], cell: Cell) -> Range {
+  proved require is_well_formed(counts, mask)
+
+  var guess = copy counts
+  explore(edit guess, Links.new(mask), cell, proof_only(counts))
+}
+
+fn explore(
+  edit guess: List<List<Int>>,
+  links: Links,
+  cell: Cell,
+  counts: ProofOnly<List<List<Int>>>,
+) -> Range {
+  proved require is_consistent(guess, counts, links.mask)
+  claim is_consistent(guess, counts, links.mask)
+  claim result.has_possible_ends(counts, links.mask, cell)
+
+  low = push_to_limit(edit guess, links, cell, :down, counts)
+  high = push_to_limit(edit guess, links, cell, :up, counts)
   Range { low, high }
 }
 
@@ -44,9 +121,21 @@ fn push_to_limit(
   links: Links,
   cell: Cell,
   direction: Direction,
+  counts: ProofOnly<List<List<Int>>>,
 ) -> Int {
+  proved require is_consistent(guess, counts, links.mask)
+  claim is_consistent(guess, counts, links.mask)
+  claim is_possible(counts, links.mask, cell, result)
+
   while links.find_loop(guess, cell, direction) is some(legs) {
-    shift(edit guess, legs, direction.sign * capacity(guess, legs, direction))
+    invariant is_consistent(guess, counts, links.mask)
+
+    shift(
+      edit guess,
+      legs,
+      direction.sign * capacity(guess, legs, direction),
+      proof_only(links.mask),
+    )
   }
 
   guess[cell.row][cell.column]
@@ -58,9 +147,45 @@ fn capacity(guess: [List<Int>], legs: [Leg], direction: Direction) -> Int {
   lowered.min() else panic("a loop has legs")
 }
 
-fn shift(edit guess: List<List<Int>>, legs: [Leg], amount: Int) {
-  for leg in legs {
-    guess[leg.row][leg.entry] -= amount
-    guess[leg.row][leg.exit] += amount
+fn shift(edit guess: List<List<Int>>, legs: [Leg], amount: Int, mask: ProofOnly<List<List<Mark>>>) {
+  proved require is_well_formed(guess, mask) and is_loop(legs, mask)
+  claim is_consistent(guess, old guess, mask)
+
+  for at, leg in legs {
+    invariant reader.fits_rows(guess, old guess, mask)
+
+    // Part way around, the first column is short by the amount, and the latest one has it.
+    invariant every column in 0..width_of(guess) {
+      latest = if at == 0 { legs[0].entry } else { legs[at - 1].exit }
+      column_total(guess, column)
+        == column_total(old guess, column) + gain(column, legs[0].entry, latest, amount)
+    }
+
+    move_along(edit guess, leg, amount, mask)
   }
+}
+
+fn move_along(
+  edit guess: List<List<Int>>,
+  leg: Leg,
+  amount: Int,
+  mask: ProofOnly<List<List<Mark>>>,
+) {
+  proved require is_well_formed(guess, mask)
+  proved require is_hidden(mask, leg.row, leg.entry) and is_hidden(mask, leg.row, leg.exit)
+  claim reader.fits_rows(guess, old guess, mask)
+  claim every column in 0..width_of(guess) {
+    column_total(guess, column)
+      == column_total(old guess, column) + gain(column, leg.entry, leg.exit, amount)
+  }
+
+  edit row = guess[leg.row]
+  row[leg.entry] -= amount
+  row[leg.exit] += amount
+  if row[leg.entry] < 0 or row[leg.exit] < 0 { panic("a loop was moved past its capacity") }
+}
+
+// What a column gains when an amount moves between two columns.
+spec fn gain(column: Int, from: Int, to: Int, amount: Int) -> Int {
+  (if column == to { amount } else { 0 }) - (if column == from { amount } else { 0 })
 }

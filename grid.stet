@@ -31,6 +31,10 @@ pub spec fn is_well_formed(counts: [List<Int>], mask: [List<Mark>]) -> Bool {
   }
 }
 
+pub spec fn is_hidden(mask: [List<Mark>], row: Int, column: Int) -> Bool {
+  0 <= row < mask.size and 0 <= column < mask[row].size and mask[row][column] is :hidden
+}
+
 pub spec fn grand_total(counts: [List<Int>]) -> Int { counts.sum(row => row.sum()) }
 
 // Once this has passed, no sum of a table's cells can overflow.

@@ -10,7 +10,7 @@
 //
 // A zero can't be lowered, so a loop through one only works in one direction.
 
-import ./grid { Cell, Mark, column_count }
+import ./grid { Cell, Mark, column_count, is_hidden }
 
 pub table Direction | sign: Int {
   up                | 1
@@ -27,6 +27,17 @@ pub fn Direction.can_move(self, count: Int) -> Bool { self is :up or count > 0 }
 // column `exit`, which is the next leg's entry. All exits move one way, and all entries the other.
 pub data Leg { row: Size, entry: Size, exit: Size }
 
+// Whether the legs join up, and have only hidden cells.
+spec fn is_path(legs: [Leg], mask: [List<Mark>]) -> Bool {
+  (every leg in legs {
+    is_hidden(mask, leg.row, leg.entry) and is_hidden(mask, leg.row, leg.exit)
+  }) and every at in 1..legs.size { legs[at].entry == legs[at - 1].exit }
+}
+
+pub spec fn is_loop(legs: [Leg], mask: [List<Mark>]) -> Bool {
+  is_path(legs, mask) and legs.size > 0 and legs[0].entry == legs[legs.size - 1].exit
+}
+
 pub fn cells_of(legs: [Leg]) -> List<Cell> {
   legs.flat_map(leg => [leg.entry, leg.exit].map(column => Cell { row: leg.row, column }))
 }
@@ -40,11 +51,40 @@ pub fn Trail.new(counts: [List<Int>], start: Cell) -> Trail {
   Trail { start, column_before, row_before: List.filled(column_count(counts), none) }
 }
 
+spec fn Trail.has_only_hidden_cells(self, mask: [List<Mark>]) -> Bool {
+  (every row, before in @column_before {
+    if before is some(column) { is_hidden(mask, row, column) }
+  })
+    and every column, before in @row_before {
+      if before is some(row) { is_hidden(mask, row, column) }
+    }
+}
+
 // The loop that goes from the start's column to `last_row`, and back along the trail. Its last exit
 // is the start.
 pub fn Trail.loop_from(self, last_row: Size) -> List<Leg> {
+  claim every mask: List<List<Mark>> {
+    if @has_only_hidden_cells(mask)
+        and is_hidden(mask, last_row, @start.column)
+        and is_hidden(mask, @start.row, @start.column) {
+      is_loop(result, mask)
+    }
+  }
+
   var legs = List<Leg>(), row = last_row, entry = @start.column
   while row != @start.row {
+    invariant if legs.is_empty() {
+      entry == @start.column
+    } else {
+      legs[0].entry == @start.column and legs[legs.size - 1].exit == entry
+    }
+
+    invariant every mask: List<List<Mark>> {
+      if @has_only_hidden_cells(mask) and is_hidden(mask, last_row, @start.column) {
+        is_path(legs, mask) and is_hidden(mask, row, entry)
+      }
+    }
+
     exit = @column_before[row] else panic("the search reached this row")
     legs.push(Leg { row, entry, exit })
     row = @row_before[exit] else panic("the search reached this column")
@@ -96,6 +136,8 @@ pub fn Links.any_loop(self, counts: [List<Int>], cell: Cell) -> List<Leg>? {
 
 // Returns a shortest loop of hidden cells that lets `cell` move in this direction, if there is one.
 pub fn Links.find_loop(self, counts: [List<Int>], cell: Cell, direction: Direction) -> List<Leg>? {
+  claim if result is some(legs) { is_loop(legs, @mask) }
+
   opposite = direction.opposite()
   if not @can_move(counts, cell.row, cell.column, direction) { return none }
 
@@ -108,13 +150,19 @@ pub fn Links.find_loop(self, counts: [List<Int>], cell: Cell, direction: Directi
 
   var trail = Trail.new(counts, cell), queue: List<Size> = [cell.row], done = 0
   while done < queue.size {
+    invariant trail.start == cell and trail.has_only_hidden_cells(@mask)
+
     row = queue[done]
     for column in @columns_of[row] {
+      invariant trail.start == cell and trail.has_only_hidden_cells(@mask)
+
       if column == cell.column or trail.row_before[column] is not none { continue }
       if not @can_move(counts, row, column, opposite) { continue }
 
       trail.row_before[column] = row
       for next in @rows_of[column] {
+        invariant trail.start == cell and trail.has_only_hidden_cells(@mask)
+
         if trail.column_before[next] is not none { continue }
         if not @can_move(counts, next, column, direction) { continue }
 

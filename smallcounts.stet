@@ -5,6 +5,7 @@ pub module
 
 import ./audit
 import ./complement
+import ./reader { is_safe }
 import ./grid { grand_total, is_well_formed, same_shape, width_of }
 
 pub type Cell = grid.Cell
@@ -34,6 +35,7 @@ export fn protect(
       and grand_total(counts) <= Int.max_value())
   claim if succeeds { only_hides_shown_cells(old mask, mask) }
   claim if succeeds { hides_small_counts(counts, threshold, mask) }
+  claim if succeeds { is_safe(counts, mask) }
 
   // A threshold that was left at zero by mistake would publish every count.
   if threshold < 1 { fail InputError.threshold_below_one }
@@ -46,9 +48,7 @@ export fn protect(
 
   hide_all(edit proposed, extra_cells)
 
-  ranges = audit.ranges(counts, proposed)
-  if not leaves_doubt(proposed, ranges) { panic("a hidden cell was left exposed") }
-
+  ranges = audit.confirm_safe(counts, proposed)
   mask = proposed
   ranges
 }
@@ -114,6 +114,8 @@ fn hide_all(edit mask: List<List<Mark>>, cells: [Cell]) {
 
 // Explains a cell that the search found no loop for, once the audit agrees that it has none.
 fn why_exposed(counts: [List<Int>], mask: [List<Mark>], cell: Cell) -> Reason {
+  proved require is_well_formed(counts, mask)
+
   all_but_public =
     mask.map(row => row.map(mark => if mark is :public { mark } else { Mark.hidden }))
   if audit.range_of(counts, all_but_public, cell).has_two_values() { panic("a loop was missed") }
@@ -123,11 +125,5 @@ fn why_exposed(counts: [List<Int>], mask: [List<Mark>], cell: Cell) -> Reason {
     :needs_public_cell
   } else {
     :revealed_by_totals
-  }
-}
-
-fn leaves_doubt(mask: [List<Mark>], ranges: [List<Range>]) -> Bool {
-  every row, marks in mask {
-    every column, mark in marks { mark is not :hidden or ranges[row][column].has_two_values() }
   }
 }

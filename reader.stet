@@ -1,0 +1,68 @@
+// What a reader can work out from a published table. The claims are stated in these terms, and none
+// of this runs.
+
+import ./grid { Cell, Mark, is_hidden, is_well_formed, same_shape, width_of }
+
+pub spec fn count_at(counts: [List<Int>], cell: Cell) -> Int {
+  if is_inside(counts, cell) { counts[cell.row][cell.column] } else { 0 }
+}
+
+pub spec fn is_inside<T: Exact>(rows: [List<T>], cell: Cell) -> Bool {
+  cell.row < rows.size and cell.column < rows[cell.row].size
+}
+
+pub spec fn column_total(counts: [List<Int>], column: Int) -> Int {
+  counts.sum(row => row.get(column) else 0)
+}
+
+// Whether `other` could be the real table, for all that a reader knows.
+pub spec fn is_consistent(other: [List<Int>], counts: [List<Int>], mask: [List<Mark>]) -> Bool {
+  fits_rows(other, counts, mask) and every column in 0..width_of(counts) {
+    column_total(other, column) == column_total(counts, column)
+  }
+}
+
+// Whether `other` has no negative count, the same row totals as `counts`, and the same cells
+// wherever they aren't hidden.
+pub spec fn fits_rows(other: [List<Int>], counts: [List<Int>], mask: [List<Mark>]) -> Bool {
+  is_well_formed(other, mask)
+    and same_shape(other, counts)
+    and (every row in 0..counts.size { other[row].sum() == counts[row].sum() })
+    and every row in 0..counts.size {
+      every column in 0..width_of(counts) {
+        mask[row][column] is :hidden or other[row][column] == counts[row][column]
+      }
+    }
+}
+
+// Whether a reader has to allow that the cell holds this value.
+pub spec fn is_possible(counts: [List<Int>], mask: [List<Mark>], cell: Cell, value: Int) -> Bool {
+  opaque
+  any other: List<List<Int>> {
+    is_consistent(other, counts, mask) and count_at(other, cell) == value
+  }
+}
+
+// Whether a reader has to allow for a value that isn't the cell's real one.
+pub spec fn is_in_doubt(counts: [List<Int>], mask: [List<Mark>], cell: Cell) -> Bool {
+  any other: List<List<Int>> {
+    is_consistent(other, counts, mask) and count_at(other, cell) != count_at(counts, cell)
+  }
+}
+
+pub spec fn is_safe(counts: [List<Int>], mask: [List<Mark>]) -> Bool {
+  every cell: Cell {
+    if is_hidden(mask, cell.row, cell.column) { is_in_doubt(counts, mask, cell) }
+  }
+}
+
+pub proof fn two_values_leave_doubt(
+  counts: [List<Int>],
+  mask: [List<Mark>],
+  cell: Cell,
+  a: Int,
+  b: Int,
+) {
+  require a != b, is_possible(counts, mask, cell, a), is_possible(counts, mask, cell, b)
+  claim is_in_doubt(counts, mask, cell)
+}
