@@ -10,7 +10,10 @@
 //
 // A zero can't be lowered, so a loop through one only works in one direction.
 
-import ./grid { Cell, Mark, column_count, is_hidden }
+part proofs/cuts, proofs/search
+
+import ./grid { Cell, Mark, column_count, is_hidden, same_shape, width_of }
+import ./reader { column_total, count_at, is_consistent, is_inside }
 
 pub table Direction | sign: Int {
   up                | 1
@@ -22,6 +25,34 @@ pub fn Direction.opposite(self) -> Direction {
 }
 
 pub fn Direction.can_move(self, count: Int) -> Bool { self is :up or count > 0 }
+
+pub spec fn Direction.is_past(self, count: Int, limit: Int) -> Bool {
+  if self is :up { count > limit } else { count < limit }
+}
+
+// Whether no table that a reader has to allow takes the cell any further in this direction.
+pub spec fn is_at_limit(
+  counts: [List<Int>],
+  mask: [List<Mark>],
+  cell: Cell,
+  direction: Direction,
+) -> Bool {
+  every other: List<List<Int>> {
+    if is_consistent(other, counts, mask) {
+      not direction.is_past(count_at(other, cell), count_at(counts, cell))
+    }
+  }
+}
+
+spec fn is_movable(
+  counts: [List<Int>],
+  mask: [List<Mark>],
+  row: Int,
+  column: Int,
+  direction: Direction,
+) -> Bool {
+  is_hidden(mask, row, column) and (direction is :up or count_in(counts, row, column) > 0)
+}
 
 // The two cells that a loop has in one row. It comes in by the column `entry` and leaves by the
 // column `exit`, which is the next leg's entry. All exits move one way, and all entries the other.
@@ -101,12 +132,39 @@ pub type Links {
   rows_of: List<List<Size>>,
   pub readonly mask: List<List<Mark>>,
 }
+  claim every row in 0..@mask.size {
+    every column in 0..@mask[row].size {
+      if is_hidden(@mask, row, column) {
+        lists(@columns_of, row, column) and lists(@rows_of, column, row)
+      }
+    }
+  }
+
+spec fn lists(links_of: [List<Size>], from: Int, to: Int) -> Bool {
+  0 <= from < links_of.size and any each in links_of[from] { each == to }
+}
 
 pub fn Links.new(mask: [List<Mark>]) -> Links {
   var columns_of = List.filled(mask.size, List<Size>())
   var rows_of = List.filled(column_count(mask), List<Size>())
   for row in 0..mask.size {
+    invariant every above in 0..row {
+      every column in 0..mask[above].size {
+        if is_hidden(mask, above, column) {
+          lists(columns_of, above, column) and lists(rows_of, column, above)
+        }
+      }
+    }
+
     for column, mark in mask[row] {
+      invariant every above in 0..=row {
+        every left in 0..mask[above].size {
+          if (above < row or left < column) and is_hidden(mask, above, left) {
+            lists(columns_of, above, left) and lists(rows_of, left, above)
+          }
+        }
+      }
+
       if mark is :hidden {
         columns_of[row].push(column)
         rows_of[column].push(row)
@@ -137,6 +195,9 @@ pub fn Links.any_loop(self, counts: [List<Int>], cell: Cell) -> List<Leg>? {
 // Returns a shortest loop of hidden cells that lets `cell` move in this direction, if there is one.
 pub fn Links.find_loop(self, counts: [List<Int>], cell: Cell, direction: Direction) -> List<Leg>? {
   claim if result is some(legs) { is_loop(legs, @mask) }
+  claim if result is none and same_shape(counts, @mask) {
+    is_at_limit(counts, @mask, cell, direction)
+  }
 
   opposite = direction.opposite()
   if not @can_move(counts, cell.row, cell.column, direction) { return none }
@@ -146,22 +207,36 @@ pub fn Links.find_loop(self, counts: [List<Int>], cell: Cell, direction: Directi
     row != cell.row and @can_move(counts, row, cell.column, opposite)
   })
 
-  if not can_close { return none }
+  if not can_close {
+    proof cut_is_a_limit(counts, @mask, cell, direction, _ => true, column => column != cell.column)
+    return none
+  }
 
   var trail = Trail.new(counts, cell), queue: List<Size> = [cell.row], done = 0
   while done < queue.size {
-    invariant trail.start == cell and trail.has_only_hidden_cells(@mask)
+    invariant trail.start == cell and @is_searching(counts, direction, trail, queue, done, -1)
 
     row = queue[done]
-    for column in @columns_of[row] {
-      invariant trail.start == cell and trail.has_only_hidden_cells(@mask)
+    for columns_done, column in @columns_of[row] {
+      invariant trail.start == cell and @is_searching(counts, direction, trail, queue, done, -1)
+      invariant done < queue.size and queue[done] == row
+      invariant every seen in @columns_of[row][..columns_done] {
+        if seen != cell.column and is_movable(counts, @mask, row, seen, opposite) {
+          trail.has_column(seen)
+        }
+      }
 
       if column == cell.column or trail.row_before[column] is not none { continue }
       if not @can_move(counts, row, column, opposite) { continue }
 
       trail.row_before[column] = row
-      for next in @rows_of[column] {
-        invariant trail.start == cell and trail.has_only_hidden_cells(@mask)
+      for rows_done, next in @rows_of[column] {
+        invariant trail.start == cell
+          and @is_searching(counts, direction, trail, queue, done, column)
+        invariant done < queue.size and queue[done] == row
+        invariant every seen in @rows_of[column][..rows_done] {
+          if is_movable(counts, @mask, seen, column, direction) { trail.has_row(seen) }
+        }
 
         if trail.column_before[next] is not none { continue }
         if not @can_move(counts, next, column, direction) { continue }
@@ -175,6 +250,14 @@ pub fn Links.find_loop(self, counts: [List<Int>], cell: Cell, direction: Directi
     done += 1
   }
 
+  proof cut_is_a_limit(
+    counts,
+    @mask,
+    cell,
+    direction,
+    row => trail.has_row(row),
+    column => trail.has_column(column),
+  )
   none
 }
 

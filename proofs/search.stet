@@ -1,0 +1,53 @@
+// What's true part way through `find_loop`. Once its queue is done, this makes a blocking cut.
+
+part of links
+
+spec fn Trail.has_row(self, row: Int) -> Bool {
+  0 <= row < @column_before.size and @column_before[row] is not none
+}
+
+spec fn Trail.has_column(self, column: Int) -> Bool {
+  0 <= column < @row_before.size and @row_before[column] is not none
+}
+
+// The search has followed every usable link from the first `done` rows of its queue, and from each
+// column that it has reached, apart from `busy_column`. None of its rows closes the loop.
+spec fn Links.is_searching(
+  self,
+  counts: [List<Int>],
+  direction: Direction,
+  trail: Trail,
+  queue: [Size],
+  done: Int,
+  busy_column: Int,
+) -> Bool {
+  start = trail.start
+  trail.has_only_hidden_cells(@mask)
+    and trail.has_row(start.row)
+    and not trail.has_column(start.column)
+    and 0 <= done <= queue.size
+    and (every row in 0..counts.size {
+      if trail.has_row(row) {
+        queue.has(row)
+          and (row == start.row
+            or not is_movable(counts, @mask, row, start.column, direction.opposite()))
+      }
+    })
+    and (every at in 0..done {
+      every column in 0..width_of(counts) {
+        if column != start.column
+            and is_movable(counts, @mask, queue[at], column, direction.opposite()) {
+          trail.has_column(column)
+        }
+      }
+    })
+    and every column in 0..width_of(counts) {
+      every row in 0..counts.size {
+        if column != busy_column
+            and trail.has_column(column)
+            and is_movable(counts, @mask, row, column, direction) {
+          trail.has_row(row)
+        }
+      }
+    }
+}
