@@ -9,23 +9,24 @@ pub data Range { low: Int, high: Int }
 
 pub fn Range.has_two_values(self) -> Bool { @low < @high }
 
-pub spec fn Range.has_possible_ends(
-  self,
-  counts: [List<Int>],
-  mask: [List<Mark>],
-  cell: Cell,
-) -> Bool {
-  is_possible(counts, mask, cell, @low) and is_possible(counts, mask, cell, @high)
+// Whether a reader has to allow both ends, and can rule out everything beyond them.
+pub spec fn Range.is_exact(self, counts: [List<Int>], mask: [List<Mark>], cell: Cell) -> Bool {
+  is_possible(counts, mask, cell, @low)
+    and is_possible(counts, mask, cell, @high)
+    and every other: List<List<Int>> {
+      if is_consistent(other, counts, mask) { @low <= count_at(other, cell) <= @high }
+    }
+}
+
+pub spec fn are_exact(all: [List<Range>], counts: [List<Int>], mask: [List<Mark>]) -> Bool {
+  same_shape(all, counts) and every cell: Cell {
+    if is_inside(all, cell) { all[cell.row][cell.column].is_exact(counts, mask, cell) }
+  }
 }
 
 pub fn ranges(counts: [List<Int>], mask: [List<Mark>]) -> List<List<Range>> {
   proved require is_well_formed(counts, mask)
-  claim same_shape(result, counts)
-  claim every cell: Cell {
-    if is_inside(result, cell) {
-      result[cell.row][cell.column].has_possible_ends(counts, mask, cell)
-    }
-  }
+  claim are_exact(result, counts, mask)
 
   links = Links.new(mask)
 
@@ -35,9 +36,7 @@ pub fn ranges(counts: [List<Int>], mask: [List<Mark>]) -> List<List<Range>> {
     invariant is_consistent(guess, counts, mask)
     invariant all.size == row and every done in all { done.size == width_of(counts) }
     invariant every cell: Cell {
-      if is_inside(all, cell) {
-        all[cell.row][cell.column].has_possible_ends(counts, mask, cell)
-      }
+      if is_inside(all, cell) { all[cell.row][cell.column].is_exact(counts, mask, cell) }
     }
 
     var in_row = List<Range>()
@@ -45,7 +44,7 @@ pub fn ranges(counts: [List<Int>], mask: [List<Mark>]) -> List<List<Range>> {
       invariant is_consistent(guess, counts, mask) and in_row.size == column
       invariant every cell: Cell {
         if cell.row == row and cell.column < column {
-          in_row[cell.column].has_possible_ends(counts, mask, cell)
+          in_row[cell.column].is_exact(counts, mask, cell)
         }
       }
 
@@ -62,6 +61,7 @@ pub fn ranges(counts: [List<Int>], mask: [List<Mark>]) -> List<List<Range>> {
 pub fn confirm_safe(counts: [List<Int>], mask: [List<Mark>]) -> List<List<Range>> {
   proved require is_well_formed(counts, mask)
   claim reader.is_safe(counts, mask)
+  claim are_exact(result, counts, mask)
 
   all = ranges(counts, mask)
   if not leaves_doubt(mask, all) { panic("a hidden cell was left exposed") }
@@ -72,7 +72,7 @@ pub fn confirm_safe(counts: [List<Int>], mask: [List<Mark>]) -> List<List<Range>
     prove is_inside(all, cell)
     range = all[cell.row][cell.column]
     prove range.low < range.high
-    prove range.has_possible_ends(counts, mask, cell)
+    prove range.is_exact(counts, mask, cell)
     reader.two_values_leave_doubt(counts, mask, cell, range.low, range.high)
   }
 
@@ -106,7 +106,7 @@ fn explore(
 ) -> Range {
   proved require is_consistent(guess, counts, links.mask)
   claim is_consistent(guess, counts, links.mask)
-  claim result.has_possible_ends(counts, links.mask, cell)
+  claim result.is_exact(counts, links.mask, cell)
 
   low = push_to_limit(edit guess, links, cell, :down, counts)
   high = push_to_limit(edit guess, links, cell, :up, counts)
@@ -126,6 +126,11 @@ fn push_to_limit(
   proved require is_consistent(guess, counts, links.mask)
   claim is_consistent(guess, counts, links.mask)
   claim is_possible(counts, links.mask, cell, result)
+  claim every other: List<List<Int>> {
+    if is_consistent(other, counts, links.mask) {
+      not direction.is_past(count_at(other, cell), result)
+    }
+  }
 
   while links.find_loop(guess, cell, direction) is some(legs) {
     invariant is_consistent(guess, counts, links.mask)

@@ -36,6 +36,7 @@ export fn protect(
   claim if succeeds { only_hides_shown_cells(old mask, mask) }
   claim if succeeds { hides_small_counts(counts, threshold, mask) }
   claim if succeeds { is_safe(counts, mask) }
+  claim if succeeds { audit.are_exact(result, counts, mask) }
 
   // A threshold that was left at zero by mistake would publish every count.
   if threshold < 1 { fail InputError.threshold_below_one }
@@ -57,6 +58,9 @@ export fn protect(
 // the cells that aren't hidden. The mask needn't be a safe one.
 export fn possible_ranges(counts: [List<Int>], mask: [List<Mark>]) -> List<List<Range>>
     fails InputError {
+  claim succeeds == (is_well_formed(counts, mask) and grand_total(counts) <= Int.max_value())
+  claim if succeeds { audit.are_exact(result, counts, mask) }
+
   grid.validate(counts, mask)
   audit.ranges(counts, mask)
 }
