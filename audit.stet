@@ -91,11 +91,18 @@ fn leaves_doubt(mask: [List<Mark>], all: [List<Range>]) -> Bool {
   }
 }
 
-pub fn range_of(counts: [List<Int>], mask: [List<Mark>], cell: Cell) -> Range {
+// Whether a reader could work out this cell's count.
+pub fn is_exposed(counts: [List<Int>], mask: [List<Mark>], cell: Cell) -> Bool {
   proved require is_well_formed(counts, mask)
+  claim result == not reader.is_in_doubt(counts, mask, cell)
 
   var guess = copy counts
-  explore(edit guess, Links.new(mask), cell, proof_only(counts))
+  range = explore(edit guess, Links.new(mask), cell, proof_only(counts))
+  prove if range.has_two_values() { reader.is_in_doubt(counts, mask, cell) } by {
+    reader.two_values_leave_doubt(counts, mask, cell, range.low, range.high)
+  }
+
+  not range.has_two_values()
 }
 
 fn explore(

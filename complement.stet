@@ -3,7 +3,7 @@
 // then gives back the cells that later loops have made unnecessary.
 
 import ./cheapest { cheapest_loop }
-import ./grid { Cell, Mark, hidden_cells }
+import ./grid { Cell, Mark, hidden_cells, is_hidden }
 import ./links { Leg, Links, cells_of }
 
 // No loop that avoids the public cells goes through this one.
@@ -11,6 +11,8 @@ pub data NoLoop { cell: Cell }
 
 // Returns the shown cells to hide, so that every hidden cell is on a loop.
 pub fn choose(counts: [List<Int>], mask: [List<Mark>]) -> List<Cell> fails NoLoop {
+  claim if fails NoLoop { cell } { is_hidden(mask, cell.row, cell.column) }
+
   var plan = Plan { counts, links: Links.new(mask), dependents: Map() }
 
   // Hiding a cell never breaks a loop, so no early choice can cause a later failure.

@@ -19,7 +19,7 @@ test "the chosen cells are enough, and none of them can be spared" (seed: u64) {
       }
     }
 
-    expect not audit.range_of(counts, wider, stuck.cell).has_two_values()
+    expect audit.is_exposed(counts, wider, stuck.cell)
     return
   }
 

@@ -68,6 +68,8 @@ pub fn column_count<T>(rows: [List<T>]) -> Size {
 
 // In reading order.
 pub fn hidden_cells(mask: [List<Mark>]) -> List<Cell> {
+  claim every cell in result { is_hidden(mask, cell.row, cell.column) }
+
   var cells = List<Cell>()
   for row, marks in mask {
     for column, mark in marks {

@@ -66,3 +66,19 @@ pub proof fn two_values_leave_doubt(
   require a != b, is_possible(counts, mask, cell, a), is_possible(counts, mask, cell, b)
   claim is_in_doubt(counts, mask, cell)
 }
+
+pub proof fn hiding_more_keeps_doubt(
+  counts: [List<Int>],
+  mask: [List<Mark>],
+  wider: [List<Mark>],
+  cell: Cell,
+) {
+  require same_shape(mask, wider)
+  require every row in 0..mask.size {
+    every column, mark in mask[row] {
+      if mark is :hidden { wider[row][column] is :hidden }
+    }
+  }
+
+  claim if is_in_doubt(counts, mask, cell) { is_in_doubt(counts, wider, cell) }
+}

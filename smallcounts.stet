@@ -38,12 +38,27 @@ export fn protect(
   claim if succeeds { is_safe(counts, mask) }
   claim if succeeds { audit.are_exact(result, counts, mask) }
 
+  // A table is refused only if no mask could protect it.
+  claim if fails Refusal(_) {
+    every wider: List<List<Mark>> {
+      not (only_hides_shown_cells(old mask, wider)
+        and hides_small_counts(counts, threshold, wider)
+        and is_safe(counts, wider))
+    }
+  }
+
   // A threshold that was left at zero by mistake would publish every count.
   if threshold < 1 { fail InputError.threshold_below_one }
   grid.validate(counts, mask)
 
   var proposed = with_small_counts_hidden(counts, threshold, mask)
   extra_cells = complement.choose(counts, proposed) catch stuck {
+    prove every wider: List<List<Mark>> {
+      if only_hides_shown_cells(mask, wider) and hides_small_counts(counts, threshold, wider) {
+        grid.is_hidden(wider, stuck.cell.row, stuck.cell.column)
+      }
+    }
+
     fail Refusal { cell: stuck.cell, reason: why_exposed(counts, mask, stuck.cell) }
   }
 
@@ -91,6 +106,20 @@ fn with_small_counts_hidden(
     only_hides_shown_cells(mask, result) and hides_small_counts(counts, threshold, result)
   }
 
+  claim if succeeds {
+    every cell: Cell {
+      if grid.is_hidden(result, cell.row, cell.column) {
+        grid.is_hidden(mask, cell.row, cell.column) or 0 < reader.count_at(counts, cell) < threshold
+      }
+    }
+  }
+
+  claim if fails {
+    every wider: List<List<Mark>> {
+      not (only_hides_shown_cells(mask, wider) and hides_small_counts(counts, threshold, wider))
+    }
+  }
+
   var marked = copy mask
   for row in 0..counts.size {
     for column, count in counts[row] {
@@ -119,15 +148,19 @@ fn hide_all(edit mask: List<List<Mark>>, cells: [Cell]) {
 // Explains a cell that the search found no loop for, once the audit agrees that it has none.
 fn why_exposed(counts: [List<Int>], mask: [List<Mark>], cell: Cell) -> Reason {
   proved require is_well_formed(counts, mask)
-
-  all_but_public =
-    mask.map(row => row.map(mark => if mark is :public { mark } else { Mark.hidden }))
-  if audit.range_of(counts, all_but_public, cell).has_two_values() { panic("a loop was missed") }
-
-  all = mask.map(row => row.map(_ => Mark.hidden))
-  if audit.range_of(counts, all, cell).has_two_values() {
-    :needs_public_cell
-  } else {
-    :revealed_by_totals
+  claim every wider: List<List<Mark>> {
+    if only_hides_shown_cells(mask, wider) { not reader.is_in_doubt(counts, wider, cell) }
   }
+
+  widest = mask.map(row => row.map(mark => if mark is :public { mark } else { Mark.hidden }))
+  if not audit.is_exposed(counts, widest, cell) { panic("a loop was missed") }
+
+  prove every wider: List<List<Mark>> {
+    if only_hides_shown_cells(mask, wider) { not reader.is_in_doubt(counts, wider, cell) }
+  } by {
+    reader.hiding_more_keeps_doubt(counts, wider, widest, cell)
+  }
+
+  all_hidden = mask.map(row => row.map(_ => Mark.hidden))
+  if audit.is_exposed(counts, all_hidden, cell) { :revealed_by_totals } else { :needs_public_cell }
 }
