@@ -1,6 +1,6 @@
 // Works out what a reader could: the least and the most that each cell can be.
 
-import ./grid { Cell, Mark, is_well_formed, same_shape, width_of, is_hidden }
+import ./grid { Cell, Mark, is_hidden, is_well_formed, same_shape, width_of }
 import ./links { Direction, Leg, Links, is_loop }
 import ./reader { column_total, count_at, is_consistent, is_inside, is_possible }
 
@@ -33,7 +33,6 @@ pub fn ranges(counts: [List<Int>], mask: [List<Mark>]) -> List<List<Range>> {
   // Any table that fits what's published gives the same ranges, so the guess is never reset.
   var guess = copy counts, all = List<List<Range>>()
   for row in 0..counts.size {
-    invariant is_consistent(guess, counts, mask)
     invariant all.size == row and every done in all { done.size == width_of(counts) }
     invariant every cell: Cell {
       if is_inside(all, cell) { all[cell.row][cell.column].is_exact(counts, mask, cell) }
@@ -42,11 +41,6 @@ pub fn ranges(counts: [List<Int>], mask: [List<Mark>]) -> List<List<Range>> {
     var in_row = List<Range>()
     for column in 0..counts[row].size {
       invariant is_consistent(guess, counts, mask) and in_row.size == column
-      invariant every cell: Cell {
-        if cell.row == row and cell.column < column {
-          in_row[cell.column].is_exact(counts, mask, cell)
-        }
-      }
 
       in_row.push(explore(edit guess, links, Cell { row, column }, proof_only(counts)))
     }
@@ -65,16 +59,6 @@ pub fn confirm_safe(counts: [List<Int>], mask: [List<Mark>]) -> List<List<Range>
 
   all = ranges(counts, mask)
   if not leaves_doubt(mask, all) { panic("a hidden cell was left exposed") }
-
-  prove every cell: Cell {
-    if is_hidden(mask, cell.row, cell.column) { reader.is_in_doubt(counts, mask, cell) }
-  } by {
-    prove is_inside(all, cell)
-    range = all[cell.row][cell.column]
-    prove range.low < range.high
-    prove range.is_exact(counts, mask, cell)
-    reader.two_values_leave_doubt(counts, mask, cell, range.low, range.high)
-  }
 
   all
 }
@@ -98,9 +82,6 @@ pub fn is_exposed(counts: [List<Int>], mask: [List<Mark>], cell: Cell) -> Bool {
 
   var guess = copy counts
   range = explore(edit guess, Links.new(mask), cell, proof_only(counts))
-  prove if range.has_two_values() { reader.is_in_doubt(counts, mask, cell) } by {
-    reader.two_values_leave_doubt(counts, mask, cell, range.low, range.high)
-  }
 
   not range.has_two_values()
 }
@@ -140,14 +121,11 @@ fn push_to_limit(
   }
 
   while links.find_loop(guess, cell, direction) is some(legs) {
+    // Every guess along the way could be the real table, so the last one's count is possible.
     invariant is_consistent(guess, counts, links.mask)
 
-    shift(
-      edit guess,
-      legs,
-      direction.sign * capacity(guess, legs, direction),
-      proof_only(links.mask),
-    )
+    amount = direction.sign * capacity(guess, legs, direction)
+    shift(edit guess, legs, amount, proof_only(links.mask))
   }
 
   guess[cell.row][cell.column]

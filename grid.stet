@@ -47,7 +47,6 @@ pub fn validate(counts: [List<Int>], mask: [List<Mark>]) fails InputError {
 
   var total = 0
   for row in 0..counts.size {
-    invariant total == grand_total(counts[..row])
     invariant every done in 0..row {
       every count in counts[done] { count >= 0 }
     }

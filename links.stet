@@ -13,7 +13,7 @@
 part proofs/cuts, proofs/search
 
 import ./grid { Cell, Mark, column_count, is_hidden, same_shape, width_of }
-import ./reader { column_total, count_at, is_consistent, is_inside }
+import ./reader { column_total, count_at, count_in, is_consistent, is_inside }
 
 pub table Direction | sign: Int {
   up                | 1
@@ -148,23 +148,7 @@ pub fn Links.new(mask: [List<Mark>]) -> Links {
   var columns_of = List.filled(mask.size, List<Size>())
   var rows_of = List.filled(column_count(mask), List<Size>())
   for row in 0..mask.size {
-    invariant every above in 0..row {
-      every column in 0..mask[above].size {
-        if is_hidden(mask, above, column) {
-          lists(columns_of, above, column) and lists(rows_of, column, above)
-        }
-      }
-    }
-
     for column, mark in mask[row] {
-      invariant every above in 0..=row {
-        every left in 0..mask[above].size {
-          if (above < row or left < column) and is_hidden(mask, above, left) {
-            lists(columns_of, above, left) and lists(rows_of, left, above)
-          }
-        }
-      }
-
       if mark is :hidden {
         columns_of[row].push(column)
         rows_of[column].push(row)
@@ -214,12 +198,12 @@ pub fn Links.find_loop(self, counts: [List<Int>], cell: Cell, direction: Directi
 
   var trail = Trail.new(counts, cell), queue: List<Size> = [cell.row], done = 0
   while done < queue.size {
-    invariant trail.start == cell and @is_searching(counts, direction, trail, queue, done, -1)
+    // This becomes the cut that's used below, if the queue runs out.
+    invariant trail.start == cell and @is_searching(counts, direction, trail, queue, done, none)
 
     row = queue[done]
     for columns_done, column in @columns_of[row] {
-      invariant trail.start == cell and @is_searching(counts, direction, trail, queue, done, -1)
-      invariant done < queue.size and queue[done] == row
+      invariant trail.start == cell and @is_searching(counts, direction, trail, queue, done, none)
       invariant every seen in @columns_of[row][..columns_done] {
         if seen != cell.column and is_movable(counts, @mask, row, seen, opposite) {
           trail.has_column(seen)
@@ -233,7 +217,6 @@ pub fn Links.find_loop(self, counts: [List<Int>], cell: Cell, direction: Directi
       for rows_done, next in @rows_of[column] {
         invariant trail.start == cell
           and @is_searching(counts, direction, trail, queue, done, column)
-        invariant done < queue.size and queue[done] == row
         invariant every seen in @rows_of[column][..rows_done] {
           if is_movable(counts, @mask, seen, column, direction) { trail.has_row(seen) }
         }

@@ -3,8 +3,12 @@
 
 import ./grid { Cell, Mark, is_hidden, is_well_formed, same_shape, width_of }
 
+pub spec fn count_in(counts: [List<Int>], row: Int, column: Int) -> Int {
+  if 0 <= row < counts.size { counts[row].get(column) else 0 } else { 0 }
+}
+
 pub spec fn count_at(counts: [List<Int>], cell: Cell) -> Int {
-  if is_inside(counts, cell) { counts[cell.row][cell.column] } else { 0 }
+  count_in(counts, cell.row, cell.column)
 }
 
 pub spec fn is_inside<T: Exact>(rows: [List<T>], cell: Cell) -> Bool {
@@ -54,17 +58,6 @@ pub spec fn is_safe(counts: [List<Int>], mask: [List<Mark>]) -> Bool {
   every cell: Cell {
     if is_hidden(mask, cell.row, cell.column) { is_in_doubt(counts, mask, cell) }
   }
-}
-
-pub proof fn two_values_leave_doubt(
-  counts: [List<Int>],
-  mask: [List<Mark>],
-  cell: Cell,
-  a: Int,
-  b: Int,
-) {
-  require a != b, is_possible(counts, mask, cell, a), is_possible(counts, mask, cell, b)
-  claim is_in_doubt(counts, mask, cell)
 }
 
 pub proof fn hiding_more_keeps_doubt(

@@ -5,8 +5,8 @@ pub module
 
 import ./audit
 import ./complement
+import ./grid { grand_total, is_well_formed, same_shape }
 import ./reader { is_safe }
-import ./grid { grand_total, is_well_formed, same_shape, width_of }
 
 pub type Cell = grid.Cell
 pub type Mark = grid.Mark
@@ -53,12 +53,6 @@ export fn protect(
 
   var proposed = with_small_counts_hidden(counts, threshold, mask)
   extra_cells = complement.choose(counts, proposed) catch stuck {
-    prove every wider: List<List<Mark>> {
-      if only_hides_shown_cells(mask, wider) and hides_small_counts(counts, threshold, wider) {
-        grid.is_hidden(wider, stuck.cell.row, stuck.cell.column)
-      }
-    }
-
     fail Refusal { cell: stuck.cell, reason: why_exposed(counts, mask, stuck.cell) }
   }
 

@@ -80,10 +80,6 @@ spec fn change(
   if direction is :up { rise } else { -rise }
 }
 
-spec fn count_in(counts: [List<Int>], row: Int, column: Int) -> Int {
-  if 0 <= row < counts.size { counts[row].get(column) else 0 } else { 0 }
-}
-
 // How much of a cell's change leaves a cut.
 spec fn crossing(amount: Int, has_row: Bool, has_column: Bool) -> Int {
   only_if(has_row, amount) - only_if(has_column, amount)

@@ -19,7 +19,7 @@ spec fn Links.is_searching(
   trail: Trail,
   queue: [Size],
   done: Int,
-  busy_column: Int,
+  busy_column: Size?,
 ) -> Bool {
   start = trail.start
   trail.has_only_hidden_cells(@mask)
@@ -43,7 +43,7 @@ spec fn Links.is_searching(
     })
     and every column in 0..width_of(counts) {
       every row in 0..counts.size {
-        if column != busy_column
+        if not (busy_column is some(busy) and busy == column)
             and trail.has_column(column)
             and is_movable(counts, @mask, row, column, direction) {
           trail.has_row(row)
