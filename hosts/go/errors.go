@@ -10,11 +10,12 @@ import (
 
 // These report a malformed call. Test for them with errors.Is.
 var (
-	ErrRaggedRows    = errors.New("the table's rows differ in length")
-	ErrMaskShape     = errors.New("the mask doesn't have the table's shape")
-	ErrNegativeCount = errors.New("a count is negative")
-	ErrTotalTooLarge = errors.New("the table's total doesn't fit in an int64")
-	ErrThreshold     = errors.New("the threshold is below 1")
+	ErrRaggedRows      = errors.New("the table's rows differ in length")
+	ErrMaskShape       = errors.New("the mask doesn't have the table's shape")
+	ErrMaskRowsOverlap = errors.New("the mask's rows share memory")
+	ErrNegativeCount   = errors.New("a count is negative")
+	ErrTotalTooLarge   = errors.New("the table's total doesn't fit in an int64")
+	ErrThreshold       = errors.New("the threshold is below 1")
 )
 
 // ErrStopped means that the library couldn't finish the call: a Mark wasn't one of the three,

@@ -47,12 +47,16 @@ func NewMask(counts [][]int64) [][]Mark {
 }
 
 // Protect marks each nonzero count below the threshold as Hidden, along with enough other cells
-// that every hidden cell has at least two possible values. It returns each cell's range. The
-// mask's rows mustn't share memory with each other.
+// that every hidden cell has at least two possible values. It returns each cell's range.
 //
 // After an error the mask is untouched, and the table isn't safe to publish with it. The error is
 // a *Refusal if no mask could protect the table.
 func Protect(counts [][]int64, threshold int64, mask [][]Mark) ([][]Range, error) {
+	// Writing one row's marks over another's could show a small count again.
+	if rowsOverlap(mask) {
+		return nil, ErrMaskRowsOverlap
+	}
+
 	call := beginCall()
 	defer call.end()
 
@@ -94,6 +98,22 @@ func PossibleRanges(counts [][]int64, mask [][]Mark) ([][]Range, error) {
 		return nil, inputError(member[C.smallcounts_InputError](result.anon0[:]))
 	}
 	return copyRanges(member[C.smallcounts_RangeListList](result.anon0[:])), nil
+}
+
+func rowsOverlap(mask [][]Mark) bool {
+	// If two rows overlap, one of them begins inside the other.
+	rowAt := make(map[*Mark]int, len(mask))
+	for i, row := range mask {
+		rowAt[first(row)] = i
+	}
+	for i, row := range mask {
+		for j := range row {
+			if other, isStart := rowAt[&row[j]]; isStart && other != i {
+				return true
+			}
+		}
+	}
+	return false
 }
 
 // A call holds the memory of one call to the library: the rows that Go lends it, and the heap that

@@ -117,3 +117,16 @@ func TestAnUnknownMarkLeavesTheMaskUntouched(t *testing.T) {
 	expectEqual(t, errors.Is(err, ErrStopped), true)
 	expectEqual(t, mask, [][]Mark{{Shown, Shown}, {Shown, 7}})
 }
+
+func TestMaskRowsMayAdjoinButNotOverlap(t *testing.T) {
+	counts, marks := [][]int64{{1, 9}, {9, 9}}, make([]Mark, 4)
+	for _, mask := range [][][]Mark{{marks[:2], marks[:2]}, {marks[:2], marks[1:3]}, {marks[1:3], marks[:2]}} {
+		_, err := Protect(counts, 5, mask)
+		expectEqual(t, err, ErrMaskRowsOverlap)
+		expectEqual(t, marks, maskOf("....")[0])
+	}
+
+	_, err := Protect(counts, 5, [][]Mark{marks[:2], marks[2:]})
+	expectEqual(t, err, nil)
+	expectEqual(t, marks, maskOf("xxxx")[0])
+}
