@@ -111,6 +111,16 @@ test "a threshold has to be at least 1, which hides nothing" {
 
 test "an empty table needs no protection" { expect protected([], "").is_empty() }
 
+test "protecting a protected mask changes nothing" (seed: u64) {
+  Sample { counts, mask } = small_sample(seed, "..........xP")
+  var once = copy mask
+  ranges = protect(counts, 2, edit once) catch Refusal(_) { return }
+
+  var twice = copy once
+  expect protect(counts, 2, edit twice) == ranges
+  expect twice == once
+}
+
 test "a reader who tries every table agrees with each mask and each refusal" (seed: u64) {
   Sample { counts, mask } = small_sample(seed, "..........xP")
   var after = copy mask
