@@ -15,3 +15,11 @@
 5. If a table is refused, its mask stays untouched.
 6. A well-formed table is refused only if no mask could protect it.
 7. A cell's range is exactly what a reader could work out, no wider and no narrower.
+
+## Other rules
+- A small count that's marked public is refused, since it can be neither shown nor hidden.
+- A cell that the totals alone reveal is refused, as in a table with one row, or a hidden zero in a row of zeros.
+- If several cells can't be protected, a refusal names the first small public one in reading order, or else the first of the others.
+- A threshold of 1 makes no count small, and only protects the cells that the office hid.
+- An empty table is accepted.
+- The same input always gives the same mask, and protecting a protected mask changes nothing.

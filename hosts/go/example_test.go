@@ -1,0 +1,25 @@
+package smallcounts_test
+
+import (
+	"fmt"
+	"log"
+
+	"smallcounts"
+)
+
+func ExampleProtect() {
+	counts := [][]int64{
+		{2, 50, 10},
+		{60, 70, 80},
+		{12, 90, 11},
+	}
+	mask := smallcounts.NewMask(counts)
+	mask[2][2] = smallcounts.Public // An earlier report gave this one.
+
+	ranges, err := smallcounts.Protect(counts, 5, mask)
+	if err != nil {
+		log.Fatal(err) // The mask is untouched, so don't publish.
+	}
+	fmt.Println(mask[0][0] == smallcounts.Hidden, ranges[0][0])
+	// Output: true {0 12}
+}
