@@ -103,6 +103,24 @@ test "a cell that the totals give away is refused" {
   expect protected([[0, 0], [9, 9]], "x. ..") fails Refusal { reason: :revealed_by_totals, .. }
 }
 
+test "of several small public counts, a refusal names the first in reading order" {
+  // The hidden cell comes before them all, and can't be protected either.
+  counts: List<List<Int>> = [[9, 9, 9], [9, 2, 2], [2, 9, 9]]
+  expect protected(counts, "xPP .PP P..") fails Refusal {
+    cell: Cell { row: 1, column: 1 },
+    reason: :already_public,
+  }
+}
+
+test "of several cells with no loop, a refusal names the first in reading order" {
+  // The first row can be protected. The last one's zero would be refused for another reason.
+  counts: List<List<Int>> = [[2, 9, 9, 9], [9, 9, 2, 2], [9, 9, 9, 9], [0, 0, 0, 0]]
+  expect protected(counts, "..PP PP.. ..PP x...") fails Refusal {
+    cell: Cell { row: 1, column: 2 },
+    reason: :needs_public_cell,
+  }
+}
+
 test "a threshold has to be at least 1, which hides nothing" {
   var mask = mask_of(".. ..")
   expect protect([[1, 1], [1, 1]], each(0, -1), edit mask) fails InputError.threshold_below_one
@@ -122,14 +140,16 @@ test "protecting a protected mask changes nothing" (seed: u64) {
 }
 
 test "a reader who tries every table agrees with each mask and each refusal" (seed: u64) {
-  Sample { counts, mask } = small_sample(seed, "..........xP")
+  // With many public cells, there are often several cells that a refusal could name.
+  Sample { counts, mask } = small_sample(seed, each("..........xP", "...xxPP"))
   var after = copy mask
-  ranges = protect(counts, 2, edit after) catch Refusal { cell, reason } {
+  ranges = protect(counts, 2, edit after) catch Refusal(refusal) {
     expect after == mask
-    expect counts[cell.row][cell.column] == 1 or mask[cell.row][cell.column] is :hidden
-    expect model_reason(counts, mask, cell) == reason
+    expect model_refusal(counts, mask) == refusal
     return
   }
+
+  expect model_refusal(counts, mask) is none
 
   values = model.possible_values(counts, after)
   expect ranges.map(row => row.map(values_in)) == values
@@ -140,6 +160,23 @@ test "a reader who tries every table agrees with each mask and each refusal" (se
       if mark != mask[row][column] { expect mask[row][column] is :shown and mark is :hidden }
     }
   }
+}
+
+// The refusal that NOTES.md asks for with a threshold of 2, if any.
+fn model_refusal(counts: [List<Int>], mask: [List<Mark>]) -> Refusal? {
+  var refusals = List<Refusal>()
+  for row, marks in mask {
+    for column, mark in marks {
+      if counts[row][column] != 1 and mark is not :hidden { continue }
+
+      cell = at(row, column)
+      if model_reason(counts, mask, cell) is some(reason) {
+        refusals.push(Refusal { cell, reason })
+      }
+    }
+  }
+
+  refusals.first_where(refusal => refusal.reason is :already_public) else refusals.first()
 }
 
 // Why no mask can protect a cell, or none if one can.
