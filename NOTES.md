@@ -20,6 +20,7 @@
 - A small count that's marked public is refused, since it can be neither shown nor hidden.
 - A cell that the totals alone reveal is refused, as in a table with one row, or a hidden zero in a row of zeros.
 - If several cells can't be protected, a refusal names the first small public one in reading order, or else the first of the others.
+- Each hidden cell, in reading order, gets the loop that's cheapest given what's hidden so far. Then the added cells that turn out to be spare are shown again, dearest first.
 - A threshold of 1 makes no count small, and only protects the cells that the office hid.
 - An empty table is accepted.
 - The same input always gives the same mask, and protecting a protected mask changes nothing.

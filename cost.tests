@@ -1,0 +1,134 @@
+// Holds the finished mask to what NOTES.md calls inexpensive. The model here lists every loop that
+// a table has, and shares no search with the library.
+
+import random
+import ./grid { Cell, Mark }
+import ./model
+import ./samples { Sample, at, draw_sample, mask_of }
+import ./smallcounts { Refusal, protect }
+
+test "of two cells that can't both be spared, the dearer is given back" {
+  // The loops hide the 5, 33, 38 and 14. Then either the 33 or the 14 can be shown again.
+  var mask = mask_of("... ... ...")
+  _ = protect([[5, 2, 39], [2, 33, 38], [2, 14, 2]], 5, edit mask)
+  expect mask == mask_of("xx. x.x xxx")
+}
+
+test "the mask is the one that a plain version of the rule gives" (seed: u64) {
+  var rng = random.new(seed)
+  for _ in 0..4 {
+    Sample { counts, mask } = sample_without_ties(edit rng, 4, 4)
+    expect protected_cells(counts, mask) == plain_choice(counts, mask)
+  }
+}
+
+test "over many tables, the masks hide few more people than the cheapest possible" {
+  var rng = random.new(1), chosen = 0, least = 0
+  for _ in 0..200 {
+    Sample { counts, mask } = draw_sample(edit rng, 3, 4, 99, "......xxxP")
+    cells = protected_cells(counts, mask) else continue
+    chosen += cost(counts, cells.difference(cells_marked(mask, :hidden))).0
+    least += least_people(counts, mask) else panic("the library found a mask")
+  }
+
+  // The spec sets no figure. The rule comes to 3.4% more on these tables.
+  expect least <= chosen and chosen * 100 <= least * 104
+}
+
+// The cells that are hidden once the office's own are protected, or none if that's refused.
+fn protected_cells(counts: [List<Int>], take mask: List<List<Mark>>) -> Set<Cell>? {
+  _ = protect(counts, 1, edit mask) catch Refusal(_) { return none }
+  cells_marked(mask, :hidden)
+}
+
+// Gives each cell in reading order its cheapest loop, and then gives back what it can, dearest
+// first.
+fn plain_choice(counts: [List<Int>], mask: [List<Mark>]) -> Set<Cell>? {
+  loops = all_loops(counts, mask)
+  needed = cells_marked(mask, :hidden)
+  var hidden = copy needed
+  for cell in needed {
+    candidates = loops.filter(cells => cells.has(cell)).map(cells => cells.union(hidden))
+    hidden = try candidates.min_by(cells => cost(counts, cells))
+  }
+
+  extras = hidden.difference(needed).keys().sorted_by(extra => counts[extra.row][extra.column])
+  for extra in reverse extras {
+    fewer = hidden.difference(Set.of([extra]))
+    if protects(loops, fewer, needed) { hidden = fewer }
+  }
+
+  hidden
+}
+
+// The fewest people that any safe mask hides, besides those in the office's own cells.
+fn least_people(counts: [List<Int>], mask: [List<Mark>]) -> Int? {
+  loops = all_loops(counts, mask)
+  needed = cells_marked(mask, :hidden)
+  model.wider_masks(mask)
+    .map(wider => cells_marked(wider, :hidden))
+    .filter(hidden => protects(loops, hidden, needed))
+    .map(hidden => cost(counts, hidden.difference(needed)).0)
+    .min()
+}
+
+fn protects(loops: [Set<Cell>], hidden: Set<Cell>, needed: Set<Cell>) -> Bool {
+  needed.all(cell => loops.any(cells => cells.has(cell) and hidden.has_all(cells)))
+}
+
+fn cost(counts: [List<Int>], cells: Set<Cell>) -> (Int, Int) {
+  (cells.keys().sum(cell => counts[cell.row][cell.column]), cells.size)
+}
+
+// The cells of each way to move at most one person in every row, and keep the columns' totals.
+fn all_loops(counts: [List<Int>], mask: [List<Mark>]) -> List<Set<Cell>> {
+  var moves: List<Move> = [Move { from: [], to: [] }]
+  for row, marks in mask {
+    var longer = copy moves
+    for from, from_mark in marks {
+      for to, to_mark in marks {
+        if from == to or counts[row][from] == 0 { continue }
+        if from_mark is :public or to_mark is :public { continue }
+
+        for move in moves {
+          if move.from.any(cell => cell.column == from) { continue }
+          if move.to.any(cell => cell.column == to) { continue }
+          longer.push(Move { from: move.from + [at(row, from)], to: move.to + [at(row, to)] })
+        }
+      }
+    }
+
+    moves = longer
+  }
+
+  moves
+    .filter(move => move.from.all(from => move.to.any(to => to.column == from.column)))
+    .map(move => Set.of(move.from + move.to))
+}
+
+data Move { from: List<Cell>, to: List<Cell> }
+
+// In reading order.
+fn cells_marked(mask: [List<Mark>], wanted: Mark) -> Set<Cell> {
+  var cells = Set<Cell>()
+  for row, marks in mask {
+    for column, mark in marks {
+      if mark == wanted { cells.add(at(row, column)) }
+    }
+  }
+
+  cells
+}
+
+// Each count but one zero has a low bit of its own, so no two sets of cells cost the same.
+fn sample_without_ties(edit rng: random.Rng, height: Size, width: Size) -> Sample {
+  var sample = draw_sample(edit rng, height, width, 20, "..........xxxxP")
+  for row, edit counts in sample.counts {
+    for column, edit count in counts {
+      count = (count << (height * width)) + (1 << (row * width + column))
+    }
+  }
+
+  sample.counts[rng.below(height)][rng.below(width)] = 0
+  sample
+}
