@@ -63,43 +63,56 @@ type Line = row(Size) | column(Size)
 
 data Visit { line: Line, cost: Cost }
 
-// The lines that are waiting for a visit, and the cheapest known path to each line.
-type Frontier { waiting: Heap<Visit>, row_costs: List<Cost?>, column_costs: List<Cost?> }
+// A line that's waiting for its visit has the cost of the cheapest known path to it.
+type Progress = unseen | waiting(Cost) | visited
+
+type Frontier { queue: Heap<Visit>, rows: List<Progress>, columns: List<Progress> }
 
 fn Frontier.new(counts: [List<Int>]) -> Frontier {
   Frontier {
-    waiting: Heap(),
-    row_costs: List.filled(counts.size, none),
-    column_costs: List.filled(column_count(counts), none),
+    queue: Heap(),
+    rows: List.filled(counts.size, :unseen),
+    columns: List.filled(column_count(counts), :unseen),
   }
 }
 
 // Returns true if this is the cheapest path to the line so far.
 fn Frontier.offer(edit self, line: Line, cost: Cost) -> Bool {
-  if @best_cost(line) is some(best) and best <= cost { return false }
-
-  match line {
-    :row(row) => @row_costs[row] = cost
-    :column(column) => @column_costs[column] = cost
+  match @progress(line) {
+    :unseen => {}
+    :waiting(best) => if best <= cost { return false }
+    :visited => return false
   }
 
-  @waiting.push(Visit { line, cost }, is_cheaper)
+  @queue.push(Visit { line, cost }, is_cheaper)
+  match line {
+    :row(row) => @rows[row] = :waiting(cost)
+    :column(column) => @columns[column] = :waiting(cost)
+  }
+
   true
 }
 
 fn Frontier.pop_cheapest(edit self) -> Visit? {
   loop {
-    visit = try @waiting.pop(is_cheaper)
+    visit = try @queue.pop(is_cheaper)
 
     // A line is queued again whenever a cheaper path to it is found.
-    if @best_cost(visit.line) == visit.cost { return visit }
+    if @progress(visit.line) is :visited { continue }
+
+    match visit.line {
+      :row(row) => @rows[row] = :visited
+      :column(column) => @columns[column] = :visited
+    }
+
+    return visit
   }
 }
 
-fn Frontier.best_cost(self, line: Line) -> Cost? {
+fn Frontier.progress(self, line: Line) -> Progress {
   match line {
-    :row(row) => @row_costs[row]
-    :column(column) => @column_costs[column]
+    :row(row) => @rows[row]
+    :column(column) => @columns[column]
   }
 }
 
