@@ -1,8 +1,8 @@
 // Works out what a reader could: the least and the most that each cell can be.
 
-import ./grid { Cell, Mark, is_hidden, is_well_formed, same_shape, width_of }
-import ./links { Direction, Leg, Links, is_loop }
-import ./reader { column_total, count_at, is_consistent, is_inside, is_possible }
+import ./grid { Cell, Mark, is_hidden, is_valid, is_well_formed, same_shape, totals_fit, width_of }
+import ./links { Direction, Leg, Links, are_movable, is_loop }
+import ./reader { column_total, count_at, count_in, is_consistent, is_inside, is_possible }
 
 // Both ends are included.
 pub data Range { low: Int, high: Int }
@@ -25,7 +25,9 @@ pub spec fn are_exact(all: [List<Range>], counts: [List<Int>], mask: [List<Mark>
 }
 
 pub fn ranges(counts: [List<Int>], mask: [List<Mark>]) -> List<List<Range>> {
-  proved require is_well_formed(counts, mask)
+  proved require is_valid(counts, mask)
+  claim never panics
+  claim terminates
   claim are_exact(result, counts, mask)
 
   links = Links.new(mask)
@@ -53,7 +55,7 @@ pub fn ranges(counts: [List<Int>], mask: [List<Mark>]) -> List<List<Range>> {
 
 // Returns the ranges of a mask that's meant to be safe, and panics if it isn't.
 pub fn confirm_safe(counts: [List<Int>], mask: [List<Mark>]) -> List<List<Range>> {
-  proved require is_well_formed(counts, mask)
+  proved require is_valid(counts, mask)
   claim reader.is_safe(counts, mask)
   claim are_exact(result, counts, mask)
 
@@ -77,7 +79,10 @@ fn leaves_doubt(mask: [List<Mark>], all: [List<Range>]) -> Bool {
 
 // Whether a reader could work out this cell's count.
 pub fn is_exposed(counts: [List<Int>], mask: [List<Mark>], cell: Cell) -> Bool {
-  proved require is_well_formed(counts, mask)
+  proved require is_valid(counts, mask)
+  proved require is_inside(counts, cell)
+  claim never panics
+  claim terminates
   claim result == not reader.is_in_doubt(counts, mask, cell)
 
   var guess = copy counts
@@ -92,7 +97,10 @@ fn explore(
   cell: Cell,
   counts: ProofOnly<List<List<Int>>>,
 ) -> Range {
+  proved require is_valid(counts, links.mask) and is_inside(counts, cell)
   proved require is_consistent(guess, counts, links.mask)
+  claim never panics
+  claim terminates
   claim is_consistent(guess, counts, links.mask)
   claim result.is_exact(counts, links.mask, cell)
 
@@ -111,7 +119,10 @@ fn push_to_limit(
   direction: Direction,
   counts: ProofOnly<List<List<Int>>>,
 ) -> Int {
+  proved require is_valid(counts, links.mask) and is_inside(counts, cell)
   proved require is_consistent(guess, counts, links.mask)
+  claim never panics
+  claim terminates
   claim is_consistent(guess, counts, links.mask)
   claim is_possible(counts, links.mask, cell, result)
   claim every other: List<List<Int>> {
@@ -123,26 +134,64 @@ fn push_to_limit(
   while links.find_loop(guess, cell, direction) is some(legs) {
     // Every guess along the way could be the real table, so the last one's count is possible.
     invariant is_consistent(guess, counts, links.mask)
+    decreases if direction is :up {
+      Int.max_value() - count_at(guess, cell)
+    } else {
+      count_at(guess, cell)
+    }
 
-    amount = direction.sign * capacity(guess, legs, direction)
-    shift(edit guess, legs, amount, proof_only(links.mask))
+    amount = direction.sign * capacity(guess, legs, direction, proof_only(links.mask))
+    shift(edit guess, legs, amount, proof_only(links.mask), proof_only(cell))
   }
 
   guess[cell.row][cell.column]
 }
 
 // How far a loop can move before one of its cells is empty.
-fn capacity(guess: [List<Int>], legs: [Leg], direction: Direction) -> Int {
+fn capacity(
+  guess: [List<Int>],
+  legs: [Leg],
+  direction: Direction,
+  mask: ProofOnly<List<List<Mark>>>,
+) -> Int {
+  proved require is_well_formed(guess, mask)
+    and legs.size > 0
+    and are_movable(legs, guess, mask, direction)
+  claim never panics
+  claim result > 0
+  claim every leg in legs { has_room(guess, mask, leg, direction.sign * result) }
+
   lowered = legs.map(leg => guess[leg.row][if direction is :up { leg.entry } else { leg.exit }])
   lowered.min() else panic("a loop has legs")
 }
 
-fn shift(edit guess: List<List<Int>>, legs: [Leg], amount: Int, mask: ProofOnly<List<List<Mark>>>) {
-  proved require is_well_formed(guess, mask) and is_loop(legs, mask)
+// Whether the amount can move from the leg's entry to its exit, unseen.
+spec fn has_room(guess: [List<Int>], mask: [List<Mark>], leg: Leg, amount: Int) -> Bool {
+  is_hidden(mask, leg.row, leg.entry)
+    and is_hidden(mask, leg.row, leg.exit)
+    and -count_in(guess, leg.row, leg.exit) <= amount <= count_in(guess, leg.row, leg.entry)
+}
+
+fn shift(
+  edit guess: List<List<Int>>,
+  legs: [Leg],
+  amount: Int,
+  mask: ProofOnly<List<List<Mark>>>,
+  cell: ProofOnly<Cell>,
+) {
+  proved require is_well_formed(guess, mask) and totals_fit(guess) and is_loop(legs, cell)
+  proved require every leg in legs { has_room(guess, mask, leg, amount) }
+  claim never panics
   claim is_consistent(guess, old guess, mask)
+  claim count_at(guess, cell) == count_at(old guess, cell) + amount
 
   for at, leg in legs {
     invariant reader.fits_rows(guess, old guess, mask)
+    invariant every later in at..legs.size {
+      guess[legs[later].row] == (old guess)[legs[later].row]
+    }
+
+    invariant if at == legs.size { count_at(guess, cell) == count_at(old guess, cell) + amount }
 
     // Part way around, the first column is short by the amount, and the latest one has it.
     invariant every column in 0..width_of(guess) {
@@ -161,8 +210,12 @@ fn move_along(
   amount: Int,
   mask: ProofOnly<List<List<Mark>>>,
 ) {
-  proved require is_well_formed(guess, mask)
-  proved require is_hidden(mask, leg.row, leg.entry) and is_hidden(mask, leg.row, leg.exit)
+  proved require is_well_formed(guess, mask) and totals_fit(guess)
+  proved require leg.entry != leg.exit and has_room(guess, mask, leg, amount)
+  claim never panics
+  claim guess.size == (old guess).size
+    and every row in 0..guess.size { row == leg.row or guess[row] == (old guess)[row] }
+  claim count_in(guess, leg.row, leg.exit) == count_in(old guess, leg.row, leg.exit) + amount
   claim reader.fits_rows(guess, old guess, mask)
   claim every column in 0..width_of(guess) {
     column_total(guess, column)

@@ -1,11 +1,15 @@
 // Finds the loop through a cell that costs least to hide, by Dijkstra's algorithm.
 
-import ./grid { Cell, Mark, column_count }
-import ./links { Direction, Leg, Trail }
+part proofs/frontier
+
+import ./grid { Cell, Mark, column_count, is_well_formed, widest, width_of }
+import ./links { Direction, Leg, Trail, are_movable, is_at_limit, is_loop, is_movable }
+import ./reader { is_in_doubt, is_inside }
 
 // What readers lose: the people in the cells that are newly hidden, and to break ties, the cells.
 // The search also prices stepping back over the cell that it came by, which an Int might not hold.
-data Cost { people: i128 = 0, cells: Int = 0 }
+type Cost { people: i128 = 0, cells: Int = 0 }
+  claim 0 <= @people <= @cells * Int.max_value()
 
 Cost is Ordered
 
@@ -13,8 +17,16 @@ data PricedLoop { legs: List<Leg>, cost: Cost }
 
 // The loop lets `cell` move one way or the other, and has no public cell.
 pub fn cheapest_loop(counts: [List<Int>], mask: [List<Mark>], cell: Cell) -> List<Leg>? {
-  candidates = Direction.all.filter_map(direction => cheapest_toward(counts, mask, cell, direction))
-  candidates.min_by(candidate => candidate.cost)?.legs
+  proved require is_well_formed(counts, mask) and is_inside(counts, cell)
+  proved require mask[cell.row][cell.column] is :hidden
+  claim never panics
+  claim terminates
+  claim if result is some(legs) { links.is_loop_either_way(legs, counts, widest(mask), cell) }
+  claim if result is none { not is_in_doubt(counts, widest(mask), cell) }
+
+  up = cheapest_toward(counts, mask, cell, :up)
+  down = cheapest_toward(counts, mask, cell, :down) else return up?.legs
+  if up is some(found) and found.cost <= down.cost { found.legs } else { down.legs }
 }
 
 fn cheapest_toward(
@@ -23,33 +35,73 @@ fn cheapest_toward(
   cell: Cell,
   direction: Direction,
 ) -> PricedLoop? {
+  proved require is_well_formed(counts, mask) and is_inside(counts, cell)
+  proved require mask[cell.row][cell.column] is :hidden
+  claim never panics
+  claim terminates
+  claim if result is some(found) {
+    is_loop(found.legs, cell) and are_movable(found.legs, counts, widest(mask), direction)
+  }
+
+  claim if result is none { is_at_limit(counts, widest(mask), cell, direction) }
+
   if not direction.can_move(counts[cell.row][cell.column]) { return none }
 
   var trail = Trail.new(counts, cell), frontier = Frontier.new(counts)
   _ = frontier.offer(:row(cell.row), Cost {})
   while frontier.pop_cheapest() is some(Visit { line, cost }) {
+    invariant trail.start == cell
+      and frontier.is_searching(counts, widest(mask), direction, trail, none)
+    decreases counts.size + width_of(counts) - frontier.visit_count()
+
+    spec visits = frontier.visit_count()
     match line {
       :row(row) => for column, count in counts[row] {
+        invariant trail.start == cell
+          and frontier.is_searching(counts, widest(mask), direction, trail, line)
+        invariant frontier.visit_count() == visits and frontier.rows[row] is :visited
+        invariant every seen in 0..column {
+          if (row != cell.row or seen != cell.column)
+              and is_movable(counts, widest(mask), row, seen, direction.opposite()) {
+            trail.has_column(seen)
+          }
+        }
+
         if row == cell.row and column == cell.column { continue }
         next = cost.with_cell(count, mask[row][column], direction.opposite()) else continue
-        if frontier.offer(:column(column), next) { trail.row_before[column] = row }
+        if frontier.offer(:column(column), next) { trail.reach_column(column, row) }
       }
-      :column(column) if column == cell.column => {
-        last_row = trail.row_before[column] else panic("the search reached this column")
-        return PricedLoop { legs: trail.loop_from(last_row), cost }
-      }
+      :column(column) if column == cell.column => return PricedLoop { legs: trail.to_loop(), cost }
       :column(column) => for row in 0..counts.size {
+        invariant trail.start == cell
+          and frontier.is_searching(counts, widest(mask), direction, trail, line)
+        invariant frontier.visit_count() == visits and frontier.columns[column] is :visited
+        invariant every seen in 0..row {
+          if is_movable(counts, widest(mask), seen, column, direction) { trail.has_row(seen) }
+        }
+
         next = cost.with_cell(counts[row][column], mask[row][column], direction) else continue
-        if frontier.offer(:row(row), next) { trail.column_before[row] = column }
+        if frontier.offer(:row(row), next) { trail.reach_row(row, column) }
       }
     }
   }
 
+  proof links.cut_is_a_limit(
+    counts,
+    widest(mask),
+    cell,
+    direction,
+    row => trail.has_row(row),
+    column => trail.has_column(column),
+  )
   none
 }
 
 // The cost of a path with one more cell, or none if that cell can't move in this direction.
 fn Cost.with_cell(self, count: Int, mark: Mark, direction: Direction) -> Cost? {
+  proved require count >= 0 and @cells < Int.max_value()
+  claim never panics
+
   if not direction.can_move(count) { return none }
 
   match mark {
@@ -67,6 +119,19 @@ data Visit { line: Line, cost: Cost }
 type Progress = unseen | waiting(Cost) | visited
 
 type Frontier { queue: Heap<Visit>, rows: List<Progress>, columns: List<Progress> }
+  claim every visit in @queue.items() {
+    @has_seen(visit.line) and visit.cost.cells <= @visit_count()
+  }
+  claim every row, progress in @rows {
+    if progress is :waiting(_) {
+      any visit in @queue.items() { visit.line is :row(each) and each == row }
+    }
+  }
+  claim every column, progress in @columns {
+    if progress is :waiting(_) {
+      any visit in @queue.items() { visit.line is :column(each) and each == column }
+    }
+  }
 
 fn Frontier.new(counts: [List<Int>]) -> Frontier {
   Frontier {
@@ -78,6 +143,16 @@ fn Frontier.new(counts: [List<Int>]) -> Frontier {
 
 // Returns true if this is the cheapest path to the line so far.
 fn Frontier.offer(edit self, line: Line, cost: Cost) -> Bool {
+  proved require @has_line(line) and cost.cells <= @visit_count()
+  claim never panics
+  claim terminates
+  claim @visit_count() == (old self).visit_count()
+  claim if result {
+    not (old self).has_visited(line) and @is_update(old self, line, :waiting(cost))
+  } else {
+    @has_seen(line) and @rows == old @rows and @columns == old @columns
+  }
+
   match @progress(line) {
     :unseen => {}
     :waiting(best) => if best <= cost { return false }
@@ -94,22 +169,40 @@ fn Frontier.offer(edit self, line: Line, cost: Cost) -> Bool {
 }
 
 fn Frontier.pop_cheapest(edit self) -> Visit? {
-  loop {
-    visit = try @queue.pop(is_cheaper)
-
-    // A line is queued again whenever a cheaper path to it is found.
-    if @progress(visit.line) is :visited { continue }
-
-    match visit.line {
-      :row(row) => @rows[row] = :visited
-      :column(column) => @columns[column] = :visited
-    }
-
-    return visit
+  claim never panics
+  claim terminates
+  claim if result is some(visit) {
+    (old self).has_seen(visit.line)
+      and not (old self).has_visited(visit.line)
+      and @is_update(old self, visit.line, :visited)
+      and @visit_count() == (old self).visit_count() + 1
+      and visit.cost.cells < @visit_count()
+  } else {
+    @rows == old @rows
+      and @columns == old @columns
+      and (every progress in @rows { progress is not :waiting(_) })
+      and every progress in @columns { progress is not :waiting(_) }
   }
+
+  // A line is queued again whenever a cheaper path to it is found.
+  while @queue.peek() is some(next) and @progress(next.line) is :visited {
+    decreases @queue.size
+
+    @queue.pop(is_cheaper)
+  }
+
+  visit = try @queue.pop(is_cheaper)
+  match visit.line {
+    :row(row) => @rows[row] = :visited
+    :column(column) => @columns[column] = :visited
+  }
+
+  visit
 }
 
 fn Frontier.progress(self, line: Line) -> Progress {
+  proved require @has_line(line)
+
   match line {
     :row(row) => @rows[row]
     :column(column) => @columns[column]

@@ -35,11 +35,44 @@ pub spec fn is_hidden(mask: [List<Mark>], row: Int, column: Int) -> Bool {
   0 <= row < mask.size and 0 <= column < mask[row].size and mask[row][column] is :hidden
 }
 
+pub spec fn only_hides_shown_cells(before: [List<Mark>], after: [List<Mark>]) -> Bool {
+  same_shape(before, after) and every row in 0..before.size {
+    every column, mark in before[row] {
+      after[row][column] == mark or (mark is :shown and after[row][column] is :hidden)
+    }
+  }
+}
+
+// The mask with every cell hidden that may be.
+pub spec fn widest(mask: [List<Mark>]) -> [List<Mark>] {
+  opaque
+
+  claim result.size == mask.size
+    and every row in 0..mask.size { result[row].size == mask[row].size }
+  claim every row in 0..mask.size {
+    every column in 0..mask[row].size {
+      (result[row][column] is :hidden) == (mask[row][column] is not :public)
+    }
+  }
+
+  mask.map(row => row.map(mark => if mark is :public { mark } else { Mark.hidden }))
+}
+
 pub spec fn grand_total(counts: [List<Int>]) -> Int { counts.sum(row => row.sum()) }
+
+pub spec fn totals_fit(counts: [List<Int>]) -> Bool {
+  every row in counts { row.sum() <= Int.max_value() }
+}
+
+// What the rest of the library relies on, once `validate` has passed.
+pub spec fn is_valid(counts: [List<Int>], mask: [List<Mark>]) -> Bool {
+  is_well_formed(counts, mask) and totals_fit(counts)
+}
 
 // Once this has passed, no sum of a table's cells can overflow.
 pub fn validate(counts: [List<Int>], mask: [List<Mark>]) fails InputError {
   claim succeeds == (is_well_formed(counts, mask) and grand_total(counts) <= Int.max_value())
+  claim if succeeds { is_valid(counts, mask) }
 
   width = column_count(counts)
   if counts.any(row => row.size != width) { fail :ragged_rows }

@@ -5,7 +5,7 @@ pub module
 
 import ./audit
 import ./complement
-import ./grid { grand_total, is_well_formed, same_shape }
+import ./grid { grand_total, is_well_formed, only_hides_shown_cells, same_shape }
 import ./reader { is_safe }
 
 pub type Cell = grid.Cell
@@ -67,19 +67,13 @@ export fn protect(
 // the cells that aren't hidden. The mask needn't be a safe one.
 export fn possible_ranges(counts: [List<Int>], mask: [List<Mark>]) -> List<List<Range>>
     fails InputError {
+  claim never panics
+  claim terminates
   claim succeeds == (is_well_formed(counts, mask) and grand_total(counts) <= Int.max_value())
   claim if succeeds { audit.are_exact(result, counts, mask) }
 
   grid.validate(counts, mask)
   audit.ranges(counts, mask)
-}
-
-spec fn only_hides_shown_cells(before: [List<Mark>], after: [List<Mark>]) -> Bool {
-  same_shape(before, after) and every row in 0..before.size {
-    every column, mark in before[row] {
-      after[row][column] == mark or (mark is :shown and after[row][column] is :hidden)
-    }
-  }
 }
 
 spec fn hides_small_counts(counts: [List<Int>], threshold: Int, mask: [List<Mark>]) -> Bool {
@@ -141,7 +135,7 @@ fn hide_all(edit mask: List<List<Mark>>, cells: [Cell]) {
 
 // Explains a cell that the search found no loop for, once the audit agrees that it has none.
 fn why_exposed(counts: [List<Int>], mask: [List<Mark>], cell: Cell) -> Reason {
-  proved require is_well_formed(counts, mask)
+  proved require grid.is_valid(counts, mask) and reader.is_inside(counts, cell)
   claim every wider: List<List<Mark>> {
     if only_hides_shown_cells(mask, wider) { not reader.is_in_doubt(counts, wider, cell) }
   }

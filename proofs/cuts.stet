@@ -7,7 +7,7 @@
 part of links
 
 // Whether the cell crosses this cut, and no other link that crosses it can make up for its move.
-spec fn is_blocking_cut(
+pub spec fn is_blocking_cut(
   counts: [List<Int>],
   mask: [List<Mark>],
   cell: Cell,
@@ -30,7 +30,7 @@ spec fn is_blocking_cut(
   }
 }
 
-proof fn cut_is_a_limit(
+pub proof fn cut_is_a_limit(
   counts: [List<Int>],
   mask: [List<Mark>],
   cell: Cell,

@@ -2,12 +2,20 @@
 
 part of links
 
-spec fn Trail.has_row(self, row: Int) -> Bool {
-  0 <= row < @column_before.size and @column_before[row] is not none
-}
+spec fn Trail.rows_left(self) -> Int { @column_before.count(before => before is none) }
 
-spec fn Trail.has_column(self, column: Int) -> Bool {
-  0 <= column < @row_before.size and @row_before[column] is not none
+pub spec fn Trail.has_only_movable_cells(
+  self,
+  counts: [List<Int>],
+  mask: [List<Mark>],
+  direction: Direction,
+) -> Bool {
+  (every row, before in @column_before {
+    if before is some(column) { is_movable(counts, mask, row, column, direction) }
+  })
+    and every column, before in @row_before {
+      if before is some(row) { is_movable(counts, mask, row, column, direction.opposite()) }
+    }
 }
 
 // The search has followed every usable link from the first `done` rows of its queue, and from each
@@ -22,8 +30,10 @@ spec fn Links.is_searching(
   busy_column: Size?,
 ) -> Bool {
   start = trail.start
-  trail.has_only_hidden_cells(@mask)
-    and trail.has_row(start.row)
+  trail.column_before.size == counts.size
+    and trail.row_before.size == width_of(counts)
+    and trail.has_only_movable_cells(counts, @mask, direction)
+    and (every row in queue { trail.has_row(row) })
     and not trail.has_column(start.column)
     and 0 <= done <= queue.size
     and (every row in 0..counts.size {
