@@ -1,7 +1,9 @@
 // Works out what a reader could: the least and the most that each cell can be.
 
+part proofs/loops
+
 import ./grid { Cell, Mark, is_hidden, is_valid, is_well_formed, same_shape, totals_fit, width_of }
-import ./links { Direction, Leg, Links, are_movable, is_loop }
+import ./links { Direction, Leg, Links, are_movable, is_loop, is_loop_either_way }
 import ./reader { column_total, count_at, count_in, is_consistent, is_inside, is_possible }
 
 // Both ends are included.
@@ -53,24 +55,32 @@ pub fn ranges(counts: [List<Int>], mask: [List<Mark>]) -> List<List<Range>> {
   all
 }
 
-// Returns the ranges of a mask that's meant to be safe, and panics if it isn't.
+// Returns the ranges of a safe mask. Its last look at them is proved to find nothing, and is kept
+// because it's nearly free, and a count that has been published can't be taken back.
 pub fn confirm_safe(counts: [List<Int>], mask: [List<Mark>]) -> List<List<Range>> {
   proved require is_valid(counts, mask)
-  claim reader.is_safe(counts, mask)
+  proved require reader.is_safe(counts, mask)
+  claim never panics
+  claim terminates
   claim are_exact(result, counts, mask)
 
   all = ranges(counts, mask)
+  prove every row in 0..all.size {
+    every column in 0..all[row].size {
+      if mask[row][column] is :hidden { all[row][column].has_two_values() }
+    }
+  } by {
+    prove all[row][column].is_exact(counts, mask, Cell { row, column })
+    prove reader.is_in_doubt(counts, mask, Cell { row, column })
+  }
+
   if not leaves_doubt(mask, all) { panic("a hidden cell was left exposed") }
 
   all
 }
 
 fn leaves_doubt(mask: [List<Mark>], all: [List<Range>]) -> Bool {
-  claim every cell: Cell {
-    if result and is_inside(all, cell) and is_hidden(mask, cell.row, cell.column) {
-      all[cell.row][cell.column].has_two_values()
-    }
-  }
+  proved require same_shape(mask, all)
 
   every row in 0..all.size {
     every column, range in all[row] { mask[row][column] is not :hidden or range.has_two_values() }
@@ -225,7 +235,6 @@ fn move_along(
   edit row = guess[leg.row]
   row[leg.entry] -= amount
   row[leg.exit] += amount
-  if row[leg.entry] < 0 or row[leg.exit] < 0 { panic("a loop was moved past its capacity") }
 }
 
 // What a column gains when an amount moves between two columns.

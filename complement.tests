@@ -1,32 +1,33 @@
 import random
 import ./audit
-import ./samples { Sample, at, draw_sample, mask_of }
+import ./samples { Sample, draw_sample, mask_of }
 
 test "cells that a later loop makes unnecessary are given back" {
   // The 1's cheapest loop is the three 5s. But the 2 needs both 50s, which protect the 1 as well.
   counts: List<List<Int>> = [[1, 5, 50], [5, 5, 90], [50, 90, 2]]
-  expect Set.of(choose(counts, mask_of("x.. ... ..x"))) == Set.of([at(0, 2), at(2, 0)])
+  expect choose(counts, mask_of("x.. ... ..x")) == mask_of("x.x ... x.x")
 }
 
 test "the chosen cells are enough, and none of them can be spared" (seed: u64) {
   var rng = random.new(seed)
   Sample { counts, mask } = draw_sample(edit rng, 8, 7, 9, each("........xP", "....xPPPP"))
-  var wider = copy mask
-  extras = choose(counts, mask) catch stuck {
-    for edit row in wider {
+  wider = choose(counts, mask) catch stuck {
+    var widest_mask = copy mask
+    for edit row in widest_mask {
       for edit mark in row {
         if mark is :shown { mark = :hidden }
       }
     }
 
-    expect audit.is_exposed(counts, wider, stuck.cell)
+    expect audit.is_exposed(counts, widest_mask, stuck.cell)
     return
   }
 
-  for extra in extras { wider[extra.row][extra.column] = :hidden }
   expect are_protected(counts, wider, hidden_cells(wider))
 
-  for extra in extras {
+  for extra in hidden_cells(wider) {
+    if mask[extra.row][extra.column] is :hidden { continue }
+
     var narrower = copy wider
     narrower[extra.row][extra.column] = :shown
     expect not are_protected(counts, narrower, hidden_cells(mask))

@@ -101,10 +101,24 @@ pub fn column_count<T>(rows: [List<T>]) -> Size {
 // In reading order.
 pub fn hidden_cells(mask: [List<Mark>]) -> List<Cell> {
   claim every cell in result { is_hidden(mask, cell.row, cell.column) }
+  claim every cell: Cell {
+    if is_hidden(mask, cell.row, cell.column) { result.has(cell) }
+  }
 
   var cells = List<Cell>()
   for row, marks in mask {
+    invariant every cell: Cell {
+      if cell.row < row and is_hidden(mask, cell.row, cell.column) { cells.has(cell) }
+    }
+
     for column, mark in marks {
+      invariant every cell: Cell {
+        if (cell.row < row or (cell.row == row and cell.column < column))
+            and is_hidden(mask, cell.row, cell.column) {
+          cells.has(cell)
+        }
+      }
+
       if mark is :hidden { cells.push(Cell { row, column }) }
     }
   }

@@ -100,7 +100,16 @@ pub spec fn is_loop_either_way(
     and (are_movable(legs, counts, mask, :down) or are_movable(legs, counts, mask, :up))
 }
 
+pub spec fn goes_through(legs: [Leg], cell: Cell) -> Bool {
+  any leg in legs {
+    leg.row == cell.row and (leg.entry == cell.column or leg.exit == cell.column)
+  }
+}
+
 pub fn cells_of(legs: [Leg]) -> List<Cell> {
+  claim never panics
+  claim every cell: Cell { result.has(cell) == goes_through(legs, cell) }
+
   legs.flat_map(leg => [leg.entry, leg.exit].map(column => Cell { row: leg.row, column }))
 }
 
@@ -267,13 +276,31 @@ pub fn Links.new(mask: [List<Mark>]) -> Links {
   Links { columns_of, rows_of, mask }
 }
 
+// Whether this cell has the new mark, and nothing else has changed.
+pub spec fn is_remarked(before: [List<Mark>], after: [List<Mark>], cell: Cell, mark: Mark) -> Bool {
+  same_shape(before, after) and every row in 0..before.size {
+    every column in 0..before[row].size {
+      after[row][column]
+        == if row == cell.row and column == cell.column { mark } else { before[row][column] }
+    }
+  }
+}
+
 pub fn Links.hide(edit self, cell: Cell) {
+  proved require is_inside(@mask, cell)
+  claim never panics
+  claim is_remarked(old @mask, @mask, cell, :hidden)
+
   @mask[cell.row][cell.column] = :hidden
   @columns_of[cell.row].push(cell.column)
   @rows_of[cell.column].push(cell.row)
 }
 
 pub fn Links.show(edit self, cell: Cell) {
+  proved require is_inside(@mask, cell)
+  claim never panics
+  claim is_remarked(old @mask, @mask, cell, :shown)
+
   @mask[cell.row][cell.column] = :shown
   @columns_of[cell.row].retain(column => column != cell.column)
   @rows_of[cell.column].retain(row => row != cell.row)

@@ -1,7 +1,9 @@
 // What a reader can work out from a published table. The claims are stated in these terms, and none
 // of this runs.
 
-import ./grid { Cell, Mark, is_hidden, is_well_formed, same_shape, width_of }
+import ./grid {
+  Cell, Mark, is_hidden, is_well_formed, only_hides_shown_cells, same_shape, widest, width_of,
+}
 
 pub spec fn count_in(counts: [List<Int>], row: Int, column: Int) -> Int {
   if 0 <= row < counts.size { counts[row].get(column) else 0 } else { 0 }
@@ -60,6 +62,16 @@ pub spec fn is_safe(counts: [List<Int>], mask: [List<Mark>]) -> Bool {
   }
 }
 
+// Whether a reader who learned one cell could work out another.
+pub spec fn gives_away(counts: [List<Int>], mask: [List<Mark>], learned: Cell, cell: Cell) -> Bool {
+  every other: List<List<Int>> {
+    if is_consistent(other, counts, mask)
+        and count_at(other, learned) == count_at(counts, learned) {
+      count_at(other, cell) == count_at(counts, cell)
+    }
+  }
+}
+
 pub proof fn hiding_more_keeps_doubt(
   counts: [List<Int>],
   mask: [List<Mark>],
@@ -74,4 +86,18 @@ pub proof fn hiding_more_keeps_doubt(
   }
 
   claim if is_in_doubt(counts, mask, cell) { is_in_doubt(counts, wider, cell) }
+}
+
+pub proof fn no_wider_mask_helps(
+  counts: [List<Int>],
+  mask: [List<Mark>],
+  marked: [List<Mark>],
+  cell: Cell,
+) {
+  require only_hides_shown_cells(mask, marked), not is_in_doubt(counts, widest(marked), cell)
+  claim every wider: List<List<Mark>> {
+    if only_hides_shown_cells(mask, wider) { not is_in_doubt(counts, wider, cell) }
+  } by {
+    hiding_more_keeps_doubt(counts, wider, widest(marked), cell)
+  }
 }

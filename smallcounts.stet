@@ -28,6 +28,8 @@ export fn protect(
   threshold: Int,
   edit mask: List<List<Mark>>,
 ) -> List<List<Range>> fails InputError | Refusal {
+  claim never panics
+  claim terminates
   claim if fails { mask == old mask }
   claim (fails InputError)
     == not (threshold >= 1
@@ -51,12 +53,11 @@ export fn protect(
   if threshold < 1 { fail InputError.threshold_below_one }
   grid.validate(counts, mask)
 
-  var proposed = with_small_counts_hidden(counts, threshold, mask)
-  extra_cells = complement.choose(counts, proposed) catch stuck {
+  required = with_small_counts_hidden(counts, threshold, mask)
+  proposed = complement.choose(counts, required) catch stuck {
+    proof reader.no_wider_mask_helps(counts, mask, required, stuck.cell)
     fail Refusal { cell: stuck.cell, reason: why_exposed(counts, mask, stuck.cell) }
   }
-
-  hide_all(edit proposed, extra_cells)
 
   ranges = audit.confirm_safe(counts, proposed)
   mask = proposed
@@ -123,31 +124,10 @@ fn with_small_counts_hidden(
   marked
 }
 
-fn hide_all(edit mask: List<List<Mark>>, cells: [Cell]) {
-  proved require same_shape(mask, mask)
-  claim only_hides_shown_cells(old mask, mask)
-
-  for cell in cells {
-    if mask[cell.row][cell.column] is :public { panic("a public cell was chosen") }
-    mask[cell.row][cell.column] = :hidden
-  }
-}
-
-// Explains a cell that the search found no loop for, once the audit agrees that it has none.
+// Explains a cell that has no loop, even with every cell hidden that may be.
 fn why_exposed(counts: [List<Int>], mask: [List<Mark>], cell: Cell) -> Reason {
   proved require grid.is_valid(counts, mask) and reader.is_inside(counts, cell)
-  claim every wider: List<List<Mark>> {
-    if only_hides_shown_cells(mask, wider) { not reader.is_in_doubt(counts, wider, cell) }
-  }
-
-  widest = mask.map(row => row.map(mark => if mark is :public { mark } else { Mark.hidden }))
-  if not audit.is_exposed(counts, widest, cell) { panic("a loop was missed") }
-
-  prove every wider: List<List<Mark>> {
-    if only_hides_shown_cells(mask, wider) { not reader.is_in_doubt(counts, wider, cell) }
-  } by {
-    reader.hiding_more_keeps_doubt(counts, wider, widest, cell)
-  }
+  claim never panics
 
   all_hidden = mask.map(row => row.map(_ => Mark.hidden))
   if audit.is_exposed(counts, all_hidden, cell) { :revealed_by_totals } else { :needs_public_cell }

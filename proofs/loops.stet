@@ -1,0 +1,33 @@
+// Why a cell on a loop is in doubt: moving one person around the loop gives another table that a
+// reader has to allow.
+
+part of audit
+
+pub proof fn loop_leaves_doubt(legs: [Leg], counts: [List<Int>], mask: [List<Mark>], cell: Cell) {
+  require is_valid(counts, mask), is_loop_either_way(legs, counts, mask, cell)
+  claim reader.is_in_doubt(counts, mask, cell)
+
+  amount = if are_movable(legs, counts, mask, :up) { 1 } else { -1 }
+  other = shifted(counts, legs, amount, mask, cell)
+  prove is_consistent(other, counts, mask) and count_at(other, cell) != count_at(counts, cell)
+}
+
+// This lets a proof call `shift`. It never runs.
+fn shifted(
+  counts: [List<Int>],
+  legs: [Leg],
+  amount: Int,
+  mask: [List<Mark>],
+  cell: Cell,
+) -> List<List<Int>> {
+  proved require is_valid(counts, mask) and is_loop(legs, cell)
+  proved require every leg in legs { has_room(counts, mask, leg, amount) }
+  claim never panics
+  claim terminates
+  claim is_consistent(result, counts, mask)
+  claim count_at(result, cell) == count_at(counts, cell) + amount
+
+  var other = copy counts
+  shift(edit other, legs, amount, proof_only(mask), proof_only(cell))
+  other
+}
