@@ -28,6 +28,14 @@ pub fn choose(counts: [List<Int>], mask: [List<Mark>]) -> List<List<Mark>> fails
     is_hidden(mask, cell.row, cell.column) and not is_in_doubt(counts, widest(mask), cell)
   }
 
+  claim if fails NoLoop { cell } {
+    every earlier: Cell {
+      if earlier.comes_before(cell) and is_hidden(mask, earlier.row, earlier.column) {
+        is_in_doubt(counts, widest(mask), earlier)
+      }
+    }
+  }
+
   var plan = Plan {
     counts,
     links: Links.new(mask),
@@ -40,9 +48,12 @@ pub fn choose(counts: [List<Int>], mask: [List<Mark>]) -> List<List<Mark>> fails
   cells = hidden_cells(mask)
   for at, cell in cells {
     invariant plan.counts == counts and plan.given == mask and plan.hides_its_extras()
-    invariant every done in cells[..at] { plan.loops.has(done) }
+    invariant every done in cells[..at] {
+      plan.loops.has(done) and is_in_doubt(counts, widest(mask), done)
+    }
 
     plan.close_loop(cell)
+    proof audit.loop_leaves_doubt(plan.loops[cell], counts, widest(mask), cell)
   }
 
   dearest_first = plan.dependents.keys().sorted_by(extra => -counts[extra.row][extra.column])
@@ -107,7 +118,7 @@ fn Plan.close_loop(edit self, cell: Cell) fails NoLoop {
     stuck.cell == cell and not is_in_doubt(@counts, widest(@given), cell)
   }
 
-  proof same_widest(@given, @links.mask)
+  proof grid.same_widest(@given, @links.mask)
   found = @links.any_loop(@counts, cell) else cheapest_loop(@counts, @links.mask, cell)
   legs = found else fail NoLoop { cell }
   prove is_loop_either_way(legs, @counts, widest(@given), cell)

@@ -3,6 +3,11 @@
 
 pub data Cell { row: Size, column: Size }
 
+// Reading order goes along each row in turn.
+pub spec fn Cell.comes_before(self, other: Cell) -> Bool {
+  @row < other.row or (@row == other.row and @column < other.column)
+}
+
 // What a mask says of one cell. A `shown` cell is to be published, but could still be hidden. A
 // `public` one is known already, so hiding it would keep nothing from a reader.
 pub type Mark = shown | hidden | public
@@ -58,6 +63,11 @@ pub spec fn widest(mask: [List<Mark>]) -> [List<Mark>] {
   mask.map(row => row.map(mark => if mark is :public { mark } else { Mark.hidden }))
 }
 
+pub proof fn same_widest(mask: [List<Mark>], wider: [List<Mark>]) {
+  require only_hides_shown_cells(mask, wider)
+  claim widest(mask) == widest(wider)
+}
+
 pub spec fn grand_total(counts: [List<Int>]) -> Int { counts.sum(row => row.sum()) }
 
 pub spec fn totals_fit(counts: [List<Int>]) -> Bool {
@@ -98,30 +108,38 @@ pub fn column_count<T>(rows: [List<T>]) -> Size {
   if rows.is_empty() { 0 } else { rows[0].size }
 }
 
-// In reading order.
 pub fn hidden_cells(mask: [List<Mark>]) -> List<Cell> {
   claim every cell in result { is_hidden(mask, cell.row, cell.column) }
   claim every cell: Cell {
     if is_hidden(mask, cell.row, cell.column) { result.has(cell) }
   }
 
+  claim is_in_reading_order(result)
+
   var cells = List<Cell>()
   for row, marks in mask {
-    invariant every cell: Cell {
-      if cell.row < row and is_hidden(mask, cell.row, cell.column) { cells.has(cell) }
-    }
+    invariant lists_hidden_before(cells, mask, Cell { row, column: 0 })
 
     for column, mark in marks {
-      invariant every cell: Cell {
-        if (cell.row < row or (cell.row == row and cell.column < column))
-            and is_hidden(mask, cell.row, cell.column) {
-          cells.has(cell)
-        }
-      }
+      invariant lists_hidden_before(cells, mask, Cell { row, column })
 
       if mark is :hidden { cells.push(Cell { row, column }) }
     }
   }
 
   cells
+}
+
+pub spec fn is_in_reading_order(cells: [Cell]) -> Bool {
+  every later in 0..cells.size {
+    every earlier in 0..later { cells[earlier].comes_before(cells[later]) }
+  }
+}
+
+spec fn lists_hidden_before(cells: [Cell], mask: [List<Mark>], next: Cell) -> Bool {
+  is_in_reading_order(cells)
+    and (every cell in cells { cell.comes_before(next) })
+    and every cell: Cell {
+      if cell.comes_before(next) and is_hidden(mask, cell.row, cell.column) { cells.has(cell) }
+    }
 }

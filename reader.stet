@@ -88,16 +88,11 @@ pub proof fn hiding_more_keeps_doubt(
   claim if is_in_doubt(counts, mask, cell) { is_in_doubt(counts, wider, cell) }
 }
 
-pub proof fn no_wider_mask_helps(
-  counts: [List<Int>],
-  mask: [List<Mark>],
-  marked: [List<Mark>],
-  cell: Cell,
-) {
-  require only_hides_shown_cells(mask, marked), not is_in_doubt(counts, widest(marked), cell)
+pub proof fn no_wider_mask_helps(counts: [List<Int>], mask: [List<Mark>], cell: Cell) {
+  require not is_in_doubt(counts, widest(mask), cell)
   claim every wider: List<List<Mark>> {
     if only_hides_shown_cells(mask, wider) { not is_in_doubt(counts, wider, cell) }
   } by {
-    hiding_more_keeps_doubt(counts, wider, widest(marked), cell)
+    hiding_more_keeps_doubt(counts, wider, widest(mask), cell)
   }
 }

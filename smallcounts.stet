@@ -5,8 +5,8 @@ pub module
 
 import ./audit
 import ./complement
-import ./grid { grand_total, is_well_formed, only_hides_shown_cells, same_shape }
-import ./reader { is_safe }
+import ./grid { grand_total, is_hidden, is_well_formed, only_hides_shown_cells, same_shape, widest }
+import ./reader { count_at, is_in_doubt, is_inside, is_safe }
 
 pub type Cell = grid.Cell
 pub type Mark = grid.Mark
@@ -49,13 +49,25 @@ export fn protect(
     }
   }
 
+  // A refusal names the first small public count, or else the first cell that no mask can protect.
+  claim if fails Refusal { cell, reason } {
+    if reason is :already_public {
+      is_first_small_public(counts, threshold, old mask, cell)
+    } else {
+      (every other: Cell { not is_small_public(counts, threshold, old mask, other) })
+        and is_first_unprotectable(counts, threshold, old mask, cell)
+        and (reason is :needs_public_cell) == is_in_doubt(counts, all_hidden(old mask), cell)
+    }
+  }
+
   // A threshold that was left at zero by mistake would publish every count.
   if threshold < 1 { fail InputError.threshold_below_one }
   grid.validate(counts, mask)
 
   required = with_small_counts_hidden(counts, threshold, mask)
   proposed = complement.choose(counts, required) catch stuck {
-    proof reader.no_wider_mask_helps(counts, mask, required, stuck.cell)
+    proof grid.same_widest(mask, required)
+    proof reader.no_wider_mask_helps(counts, mask, stuck.cell)
     fail Refusal { cell: stuck.cell, reason: why_exposed(counts, mask, stuck.cell) }
   }
 
@@ -85,6 +97,62 @@ spec fn hides_small_counts(counts: [List<Int>], threshold: Int, mask: [List<Mark
   }
 }
 
+spec fn is_small_public(
+  counts: [List<Int>],
+  threshold: Int,
+  mask: [List<Mark>],
+  cell: Cell,
+) -> Bool {
+  0 < count_at(counts, cell) < threshold
+    and is_inside(mask, cell)
+    and mask[cell.row][cell.column] is :public
+}
+
+spec fn is_first_small_public(
+  counts: [List<Int>],
+  threshold: Int,
+  mask: [List<Mark>],
+  cell: Cell,
+) -> Bool {
+  is_small_public(counts, threshold, mask, cell) and every earlier: Cell {
+    if earlier.comes_before(cell) { not is_small_public(counts, threshold, mask, earlier) }
+  }
+}
+
+spec fn has_to_be_hidden(
+  counts: [List<Int>],
+  threshold: Int,
+  mask: [List<Mark>],
+  cell: Cell,
+) -> Bool {
+  0 < count_at(counts, cell) < threshold or is_hidden(mask, cell.row, cell.column)
+}
+
+// Whether it has to be hidden, and a reader could work it out whatever else was hidden.
+spec fn is_unprotectable(
+  counts: [List<Int>],
+  threshold: Int,
+  mask: [List<Mark>],
+  cell: Cell,
+) -> Bool {
+  has_to_be_hidden(counts, threshold, mask, cell) and not is_in_doubt(counts, widest(mask), cell)
+}
+
+spec fn is_first_unprotectable(
+  counts: [List<Int>],
+  threshold: Int,
+  mask: [List<Mark>],
+  cell: Cell,
+) -> Bool {
+  is_unprotectable(counts, threshold, mask, cell) and every earlier: Cell {
+    if earlier.comes_before(cell) { not is_unprotectable(counts, threshold, mask, earlier) }
+  }
+}
+
+spec fn all_hidden(mask: [List<Mark>]) -> [List<Mark>] {
+  mask.map(row => row.map(_ => Mark.hidden))
+}
+
 fn with_small_counts_hidden(
   counts: [List<Int>],
   threshold: Int,
@@ -97,10 +165,13 @@ fn with_small_counts_hidden(
 
   claim if succeeds {
     every cell: Cell {
-      if grid.is_hidden(result, cell.row, cell.column) {
-        grid.is_hidden(mask, cell.row, cell.column) or 0 < reader.count_at(counts, cell) < threshold
-      }
+      is_hidden(result, cell.row, cell.column) == has_to_be_hidden(counts, threshold, mask, cell)
+        and not is_small_public(counts, threshold, mask, cell)
     }
+  }
+
+  claim if fails Refusal { cell, reason } {
+    reason is :already_public and is_first_small_public(counts, threshold, mask, cell)
   }
 
   claim if fails {
@@ -126,9 +197,15 @@ fn with_small_counts_hidden(
 
 // Explains a cell that has no loop, even with every cell hidden that may be.
 fn why_exposed(counts: [List<Int>], mask: [List<Mark>], cell: Cell) -> Reason {
-  proved require grid.is_valid(counts, mask) and reader.is_inside(counts, cell)
+  proved require grid.is_valid(counts, mask) and is_inside(counts, cell)
   claim never panics
+  claim result
+    == if is_in_doubt(counts, all_hidden(mask), cell) {
+      Reason.needs_public_cell
+    } else {
+      Reason.revealed_by_totals
+    }
 
-  all_hidden = mask.map(row => row.map(_ => Mark.hidden))
-  if audit.is_exposed(counts, all_hidden, cell) { :revealed_by_totals } else { :needs_public_cell }
+  blank = mask.map(row => row.map(_ => Mark.hidden))
+  if audit.is_exposed(counts, blank, cell) { :revealed_by_totals } else { :needs_public_cell }
 }

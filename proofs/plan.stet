@@ -38,11 +38,6 @@ spec fn is_needed(
   }
 }
 
-proof fn same_widest(mask: [List<Mark>], wider: [List<Mark>]) {
-  require only_hides_shown_cells(mask, wider)
-  claim widest(mask) == widest(wider)
-}
-
 proof fn needed_if_exposed_without(
   counts: [List<Int>],
   given: [List<Mark>],
