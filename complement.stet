@@ -10,7 +10,7 @@ import ./grid {
   Cell, Mark, hidden_cells, is_hidden, is_valid, only_hides_shown_cells, same_shape, widest,
 }
 import ./links { Leg, Links, cells_of, goes_through, is_loop_either_way, is_remarked }
-import ./reader { gives_away, is_in_doubt, is_inside, is_safe }
+import ./reader { gives_away, has_no_spare_cell, is_in_doubt, is_inside, is_safe }
 
 // No loop that avoids the public cells goes through this one.
 pub data NoLoop { cell: Cell }
@@ -71,6 +71,7 @@ pub fn choose(counts: [List<Int>], mask: [List<Mark>]) -> List<List<Mark>> fails
   }
 
   proof finished_plan_is_safe(plan)
+  proof finished_plan_has_no_spare_cell(plan)
   plan.links.mask
 }
 

@@ -40,6 +40,18 @@ export fn protect(
   claim if succeeds { is_safe(counts, mask) }
   claim if succeeds { audit.are_exact(result, counts, mask) }
 
+  // No added cell can be spared, alone or with others.
+  claim if succeeds {
+    every narrower: List<List<Mark>> {
+      if only_hides_shown_cells(old mask, narrower)
+          and only_hides_shown_cells(narrower, mask)
+          and hides_small_counts(counts, threshold, narrower)
+          and is_safe(counts, narrower) {
+        narrower == mask
+      }
+    }
+  }
+
   // A table is refused only if no mask could protect it.
   claim if fails Refusal(_) {
     every wider: List<List<Mark>> {
@@ -69,6 +81,20 @@ export fn protect(
     proof grid.same_widest(mask, required)
     proof reader.no_wider_mask_helps(counts, mask, stuck.cell)
     fail Refusal { cell: stuck.cell, reason: why_exposed(counts, mask, stuck.cell) }
+  }
+
+  prove every narrower: List<List<Mark>> {
+    if only_hides_shown_cells(mask, narrower) and hides_small_counts(counts, threshold, narrower) {
+      only_hides_shown_cells(required, narrower)
+    }
+  } by {
+    prove every row in 0..mask.size {
+      every column in 0..mask[row].size {
+        if required[row][column] is :hidden { narrower[row][column] is :hidden }
+      }
+    } by {
+      prove has_to_be_hidden(counts, threshold, mask, Cell { row, column })
+    }
   }
 
   ranges = audit.confirm_safe(counts, proposed)

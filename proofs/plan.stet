@@ -25,6 +25,13 @@ spec fn Plan.keeps_loops_of(self, before: Plan) -> Bool {
   }
 }
 
+spec fn Plan.is_finished(self) -> Bool {
+  @hides_its_extras() and every cell: Cell {
+    (if is_hidden(@given, cell.row, cell.column) { @loops.has(cell) })
+      and if @dependents.has(cell) { is_needed(@counts, @given, @links.mask, cell) }
+  }
+}
+
 // Whether showing this cell would expose one that's hidden in the given mask.
 spec fn is_needed(
   counts: [List<Int>],
@@ -85,15 +92,7 @@ proof fn planned_cell_is_in_doubt(plan: Plan, cell: Cell) {
 }
 
 proof fn finished_plan_is_safe(plan: Plan) {
-  require plan.hides_its_extras()
-  require every cell: Cell {
-    if is_hidden(plan.given, cell.row, cell.column) { plan.loops.has(cell) }
-  }
-
-  require every extra: Cell {
-    if plan.dependents.has(extra) { is_needed(plan.counts, plan.given, plan.links.mask, extra) }
-  }
-
+  require plan.is_finished()
   claim is_safe(plan.counts, plan.links.mask)
 
   prove every cell: Cell {
@@ -103,4 +102,35 @@ proof fn finished_plan_is_safe(plan: Plan) {
   } by {
     planned_cell_is_in_doubt(plan, cell)
   }
+}
+
+proof fn finished_plan_has_no_spare_cell(plan: Plan) {
+  require plan.is_finished()
+  claim has_no_spare_cell(plan.counts, plan.given, plan.links.mask)
+
+  mask = plan.links.mask
+  prove every narrower: List<List<Mark>> {
+    if only_hides_shown_cells(plan.given, narrower)
+        and only_hides_shown_cells(narrower, mask)
+        and is_safe(plan.counts, narrower) {
+      narrower == mask
+    }
+  } by {
+    still_needed(plan.counts, plan.given, mask, narrower)
+    prove every row in 0..mask.size {
+      every column in 0..mask[row].size { narrower[row][column] == mask[row][column] }
+    } by {
+      needed_cell_is_hidden(plan.counts, plan.given, narrower, Cell { row, column })
+    }
+  }
+}
+
+proof fn needed_cell_is_hidden(
+  counts: [List<Int>],
+  given: [List<Mark>],
+  mask: [List<Mark>],
+  extra: Cell,
+) {
+  require only_hides_shown_cells(given, mask), is_safe(counts, mask)
+  claim if is_needed(counts, given, mask, extra) { is_hidden(mask, extra.row, extra.column) }
 }
