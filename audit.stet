@@ -11,10 +11,11 @@ pub data Range { low: Int, high: Int }
 
 pub fn Range.has_two_values(self) -> Bool { @low < @high }
 
-// Whether a reader has to allow both ends, and can rule out everything beyond them.
+// Whether a reader has to allow both ends and all between, and can rule out everything beyond them.
 pub spec fn Range.is_exact(self, counts: [List<Int>], mask: [List<Mark>], cell: Cell) -> Bool {
   is_possible(counts, mask, cell, @low)
     and is_possible(counts, mask, cell, @high)
+    and (every value in @low..@high { is_possible(counts, mask, cell, value) })
     and every other: List<List<Int>> {
       if is_consistent(other, counts, mask) { @low <= count_at(other, cell) <= @high }
     }
@@ -134,7 +135,11 @@ fn push_to_limit(
   claim never panics
   claim terminates
   claim is_consistent(guess, counts, links.mask)
-  claim is_possible(counts, links.mask, cell, result)
+  claim result == count_at(guess, cell) and is_possible(counts, links.mask, cell, result)
+  claim every value in count_at(old guess, cell)..result {
+    is_possible(counts, links.mask, cell, value)
+  }
+
   claim every other: List<List<Int>> {
     if is_consistent(other, counts, links.mask) {
       not direction.is_past(count_at(other, cell), result)
@@ -144,6 +149,10 @@ fn push_to_limit(
   while links.find_loop(guess, cell, direction) is some(legs) {
     // Every guess along the way could be the real table, so the last one's count is possible.
     invariant is_consistent(guess, counts, links.mask)
+    invariant every value in count_at(old guess, cell)..count_at(guess, cell) {
+      is_possible(counts, links.mask, cell, value)
+    }
+
     decreases if direction is :up {
       Int.max_value() - count_at(guess, cell)
     } else {
@@ -151,6 +160,7 @@ fn push_to_limit(
     }
 
     amount = direction.sign * capacity(guess, legs, direction, proof_only(links.mask))
+    proof smaller_moves_are_possible(guess, counts, links.mask, legs, cell, amount)
     shift(edit guess, legs, amount, proof_only(links.mask), proof_only(cell))
   }
 

@@ -12,6 +12,25 @@ pub proof fn loop_leaves_doubt(legs: [Leg], counts: [List<Int>], mask: [List<Mar
   prove is_consistent(other, counts, mask) and count_at(other, cell) != count_at(counts, cell)
 }
 
+// A loop that can raise its cell by some amount can raise it by any less.
+proof fn smaller_moves_are_possible(
+  guess: [List<Int>],
+  counts: [List<Int>],
+  mask: [List<Mark>],
+  legs: [Leg],
+  cell: Cell,
+  amount: Int,
+) {
+  require is_valid(counts, mask), is_consistent(guess, counts, mask), is_loop(legs, cell)
+  require every leg in legs { has_room(guess, mask, leg, amount) }
+  claim every value in count_at(guess, cell)..count_at(guess, cell) + amount {
+    is_possible(counts, mask, cell, value)
+  } by {
+    other = shifted(guess, legs, value - count_at(guess, cell), mask, cell)
+    prove is_consistent(other, counts, mask) and count_at(other, cell) == value
+  }
+}
+
 // This lets a proof call `shift`. It never runs.
 fn shifted(
   counts: [List<Int>],
