@@ -149,9 +149,6 @@ fn push_to_limit(
   while links.find_loop(guess, cell, direction) is some(legs) {
     // Every guess along the way could be the real table, so the last one's count is possible.
     invariant is_consistent(guess, counts, links.mask)
-    invariant every value in count_at(old guess, cell)..count_at(guess, cell) {
-      is_possible(counts, links.mask, cell, value)
-    }
 
     decreases if direction is :up {
       Int.max_value() - count_at(guess, cell)

@@ -118,8 +118,6 @@ pub fn hidden_cells(mask: [List<Mark>]) -> List<Cell> {
 
   var cells = List<Cell>()
   for row, marks in mask {
-    invariant lists_hidden_before(cells, mask, Cell { row, column: 0 })
-
     for column, mark in marks {
       invariant lists_hidden_before(cells, mask, Cell { row, column })
 

@@ -56,8 +56,6 @@ proof fn needed_if_exposed_without(
   require is_remarked(without, mask, extra, :hidden), is_hidden(given, cell.row, cell.column)
   require not is_in_doubt(counts, without, cell)
   claim is_needed(counts, given, mask, extra)
-
-  prove gives_away(counts, mask, extra, cell)
 }
 
 proof fn still_needed(
@@ -70,10 +68,6 @@ proof fn still_needed(
   claim every extra: Cell {
     if is_needed(counts, given, mask, extra) { is_needed(counts, given, narrower, extra) }
   }
-
-  prove every other: List<List<Int>> {
-    if reader.is_consistent(other, counts, narrower) { reader.is_consistent(other, counts, mask) }
-  }
 }
 
 proof fn planned_cell_is_in_doubt(plan: Plan, cell: Cell) {
@@ -84,6 +78,7 @@ proof fn planned_cell_is_in_doubt(plan: Plan, cell: Cell) {
   prove every leg in legs {
     is_hidden(plan.links.mask, leg.row, leg.entry) and is_hidden(plan.links.mask, leg.row, leg.exit)
   } by {
+    // The plan has a note of both cells of each leg.
     prove goes_through(legs, Cell { row: leg.row, column: leg.entry })
     prove goes_through(legs, Cell { row: leg.row, column: leg.exit })
   }
