@@ -80,6 +80,9 @@ fn cheapest_toward(
           if is_movable(counts, widest(mask), seen, column, direction) { trail.has_row(seen) }
         }
 
+        // Reading down a column is slow, so this doesn't wait for `offer` to turn the row away.
+        if frontier.rows[row] is :visited { continue }
+
         next = cost.with_cell(counts[row][column], mask[row][column], direction) else continue
         if frontier.offer(:row(row), next) { trail.reach_row(row, column) }
       }
