@@ -82,6 +82,11 @@ pub fn confirm_safe(counts: [List<Int>], mask: [List<Mark>]) -> List<List<Range>
 
 fn leaves_doubt(mask: [List<Mark>], all: [List<Range>]) -> Bool {
   proved require same_shape(mask, all)
+  claim every cell: Cell {
+    if result and is_inside(all, cell) and is_hidden(mask, cell.row, cell.column) {
+      all[cell.row][cell.column].has_two_values()
+    }
+  }
 
   every row in 0..all.size {
     every column, range in all[row] { mask[row][column] is not :hidden or range.has_two_values() }

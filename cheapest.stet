@@ -122,9 +122,11 @@ data Visit { line: Line, cost: Cost }
 type Progress = unseen | waiting(Cost) | visited
 
 type Frontier { queue: Heap<Visit>, rows: List<Progress>, columns: List<Progress> }
+  // A path has at most one cell for each visit so far, so its cost can't overflow.
   claim every visit in @queue.items() {
     @has_seen(visit.line) and visit.cost.cells <= @visit_count()
   }
+  // Every line that's waiting is in the queue.
   claim every row, progress in @rows {
     if progress is :waiting(_) {
       any visit in @queue.items() { visit.line is :row(each) and each == row }

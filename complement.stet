@@ -24,6 +24,7 @@ pub fn choose(counts: [List<Int>], mask: [List<Mark>]) -> List<List<Mark>> fails
     only_hides_shown_cells(mask, result) and is_safe(counts, result)
   }
 
+  claim if succeeds { has_no_spare_cell(counts, mask, result) }
   claim if fails NoLoop { cell } {
     is_hidden(mask, cell.row, cell.column) and not is_in_doubt(counts, widest(mask), cell)
   }
@@ -101,6 +102,7 @@ type Plan {
       is_loop_either_way(@loops[cell], @counts, widest(@given), cell)
     }
   }
+  // A cell is a dependent of each complementary cell on its loop.
   claim every cell: Cell {
     every corner: Cell {
       if @loops.has(cell) and goes_through(@loops[cell], corner) {
