@@ -50,24 +50,29 @@ An invented state of 254 counties by 101 ages takes about 12 ms, and a nation of
 ## What's proved
 Here a *reader* knows the visible cells, the row and column totals, and that no count is negative. [NOTES.md](NOTES.md) says what that leaves out.
 
-Proved, for every call that finishes:
-- If `Protect` succeeds, every nonzero count below the threshold is hidden.
-- It only ever turns `Shown` cells into `Hidden` ones, and if it fails, the mask is untouched. It can only read the counts, so they and their totals never change.
-- A reader has to allow both ends of each range, and can rule out everything beyond them.
+Proved of the Stet library, for every table, threshold and mask:
+- Every call finishes, with an answer or one of the errors below. None stops on an overflow, a bad index or a check of its own.
 - Input is called malformed just when the rows are ragged, the mask has another shape, a count is negative, the total doesn't fit in an int64 or the threshold is below 1.
+- Any other table is protected, unless no mask could protect it. Only then is it refused.
+- Once it's protected, every nonzero count below the threshold is hidden, and each hidden cell has at least two possible values.
+- `Protect` only ever turns `Shown` cells into `Hidden` ones, and if it fails, the mask is untouched. It can only read the counts, so they and their totals never change.
+- No added cell can be spared. Showing any one or more of them again would expose a hidden cell.
+- A refusal names the first small public count in reading order, or else the first cell that has to be hidden and that no mask can protect. Its reason is the right one for that cell.
+- A reader has to allow every whole number in a range, and can rule out every other.
 
-Checked on every call, against those proved ranges:
-- Each hidden cell has at least two possible values.
-- A table is refused only if no mask could protect it.
+Where the proofs stop:
+- They assume that memory doesn't run out, and take Stet's compiler and standard library on trust. They don't say how long a call takes.
+- They don't say that the mask is cheap, only that no part of it is spare.
+- They end at the library's two exports, so they don't cover any Go code.
 
-The library also checks that it never picks a public cell, and that no table it tries has a negative count. If any check fails, the call ends with `ErrStopped` and the mask is untouched.
+Every call of `Protect` also looks over the ranges before it changes the mask, and would end with `ErrStopped` if a hidden cell had only one value. That's proved never to happen.
 
-Only tested, mostly against a reader who tries every small table and a search of every mask:
-- Calls finish, and those checks never fail.
-- Every whole number between a range's ends is possible.
-- A refusal names the right cell and reason.
-- Each loop is the cheapest when it's chosen, and no added cell can be spared. The mask as a whole may not be the cheapest possible.
-- The Go package and its caller, which test/hosts.sh builds and tests.
+Only tested:
+- **The cost.** Each loop is the cheapest when it's chosen, and spare cells are given back dearest first. On small tables, the mask is compared with that of a plain version which lists every loop. It may not be the cheapest possible: over 200 random 3 by 4 tables, the added cells held 3.4% more people than the best masks' did. Nothing measures that gap on large tables.
+- **Which kind of malformed input** an error reports.
+- **The Go package and its caller,** which test/hosts.sh builds and tests. On three invented tables of 254 counties, a reader written in Go, which shares no code with the library, works out every range again and checks that each added cell is needed.
+
+The tests also compare the proved answers with those of a reader who tries every small table, in case a claim says the wrong thing.
 
 ## Files
 | File | What it has |
@@ -77,5 +82,7 @@ Only tested, mostly against a reader who tries every small table and a search of
 | links.stet | Loops of hidden cells |
 | cheapest.stet, complement.stet | The choice of extra cells to hide |
 | audit.stet | The ranges |
-| reader.stet, proofs/ | What a reader knows, and why a cell with no loop can't move |
+| reader.stet | What a reader knows, in the terms that the claims use |
+| proofs/ | Why a cell can move just when it has a loop, why the searches miss none, and why the chosen cells are enough |
+| model.tests, cost.tests | The slow, plain versions that the tests compare with |
 | hosts/go/ | The Go package, with a small caller in publish/ |
