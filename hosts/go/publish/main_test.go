@@ -46,10 +46,23 @@ func TestPrintsNothingAfterAnError(t *testing.T) {
 		{";young;old\nAsh;9;2\n", noHeader},
 		{"", noHeader},
 	} {
-		var output strings.Builder
-		err := publish(strings.NewReader(test.input), &output, 5, false)
-		if err == nil || err.Error() != test.want || output.Len() > 0 {
-			t.Errorf("%q: got %v and %q, want %s", test.input, err, &output, test.want)
-		}
+		expectRefused(t, test.input, test.want)
+	}
+}
+
+func TestRowsAreNotPrintedAsLabels(t *testing.T) {
+	const noRows = "expected rows of counts below the header, on lines that end in LF or CR LF"
+	expectRefused(t, ",young,old\rAsh,9,2\rOak,9,9\r", noRows)
+	expectRefused(t, ",young,old Ash,9,2 Oak,9,9\n", noRows)
+	expectRefused(t, ",young,old\n\"Ash,9,2\nOak\",9,9\nElm,9,9\n",
+		"a label has a line break and a comma, so look for a stray quote")
+}
+
+func expectRefused(t *testing.T, input, want string) {
+	t.Helper()
+	var output strings.Builder
+	err := publish(strings.NewReader(input), &output, 5, false)
+	if err == nil || err.Error() != want || output.Len() > 0 {
+		t.Errorf("%q: got %v and %q, want %s", input, err, &output, want)
 	}
 }
