@@ -1,0 +1,75 @@
+package main
+
+// The library can only protect the table that it's given. These tests draw the ways in which this
+// program could give it something other than what the user meant.
+
+import (
+	"fmt"
+	"math/rand"
+	"strings"
+	"testing"
+)
+
+// drawRecords makes a labeled table of 2 to 4 counties and ages, with many zeros and small counts.
+func drawRecords(random *rand.Rand) [][]string {
+	header := []string{"county", "young", "adult", "old", "oldest"}[:3+random.Intn(3)]
+	records := [][]string{header}
+	for _, county := range []string{"Ash", "Elm", "Fir", "Oak"}[:2+random.Intn(3)] {
+		record := []string{county}
+		for range header[1:] {
+			record = append(record, fmt.Sprint(random.Intn(12)))
+		}
+		records = append(records, record)
+	}
+	return records
+}
+
+func pick(random *rand.Rand, choices ...string) string { return choices[random.Intn(len(choices))] }
+
+// fileOf joins the fields as they are, without quoting any.
+func fileOf(records [][]string, separator, lineEnd string) (file string) {
+	for _, record := range records {
+		file += strings.Join(record, separator) + lineEnd
+	}
+	return file
+}
+
+// printed is empty if the file is refused.
+func printed(file string, threshold int64, showRanges bool) string {
+	var output strings.Builder
+	_ = publish(strings.NewReader(file), &output, threshold, showRanges)
+	return output.String()
+}
+
+func TestAnOddFileIsReadAsItsTableOrRefused(t *testing.T) {
+	random := rand.New(rand.NewSource(1))
+	for range 20_000 {
+		records := drawRecords(random)
+		want := printed(fileOf(records, ",", "\n"), 5, false)
+
+		// A quote before one field and another after one may or may not be a pair.
+		for range random.Intn(3) {
+			for _, format := range []string{`"%s`, `%s"`} {
+				field := &records[random.Intn(len(records))][random.Intn(len(records[0]))]
+				*field = fmt.Sprintf(format, *field)
+			}
+		}
+		file, separator := "", pick(random, ",", ",", ",", ";", "\t", "|")
+		split := random.Intn(len(records))
+		for _, part := range [][][]string{records[:split], records[split:]} {
+			file += fileOf(part, separator, pick(random, "\n", "\n", "\r\n", "\r", " ", "\u0085"))
+		}
+
+		if got := printed(file, 5, false); got != "" && got != want {
+			t.Fatalf("%q: got %q, want %q or a refusal", file, got, want)
+		}
+	}
+}
+
+func TestAcceptsWhatASpreadsheetWrites(t *testing.T) {
+	const file = "county,young,\"85 and\nover\"\r\n\"Ash, North\",9,\"2\"\r\nOak,9,9"
+	const want = "county,young,\"85 and\nover\",total\n\"Ash, North\",x,x,11\nOak,x,x,18\ntotal,18,11,29\n"
+	if got := printed(file, 5, false); got != want {
+		t.Errorf("got %q, want %q", got, want)
+	}
+}
