@@ -22,5 +22,6 @@
 - If several cells can't be protected, a refusal names the first small public one in reading order, or else the first of the others.
 - Each hidden cell, in reading order, gets the loop that's cheapest given what's hidden so far. Then the added cells that turn out to be spare are shown again, dearest first.
 - A threshold of 1 makes no count small, and only protects the cells that the office hid.
-- An empty table is accepted.
+- The library accepts an empty table.
 - The same input always gives the same mask, and protecting a protected mask changes nothing.
+- `publish` prints labels in full, so it refuses a file whose rows seem to have run into them: one with nothing below its header, or with a label that has both a line break and a comma.

@@ -41,6 +41,7 @@ func printed(file string, threshold int64, showRanges bool) string {
 	return output.String()
 }
 
+// Another seed may draw rows that are both run together and quoted, which look like a real label.
 func TestAnOddFileIsReadAsItsTableOrRefused(t *testing.T) {
 	random := rand.New(rand.NewSource(1))
 	for range 20_000 {
