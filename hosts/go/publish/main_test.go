@@ -2,6 +2,8 @@ package main
 
 import (
 	_ "embed"
+	"os"
+	"os/exec"
 	"strings"
 	"testing"
 )
@@ -65,4 +67,34 @@ func expectRefused(t *testing.T, input, want string) {
 	if err == nil || err.Error() != want || output.Len() > 0 {
 		t.Errorf("%q: got %v and %q, want %s", input, err, &output, want)
 	}
+}
+
+func TestTheThresholdIsNotLowered(t *testing.T) {
+	if output, code := runCommand(t, "-ranges", "true", "-threshold", "10"); output != "" || code != 2 {
+		t.Errorf("after a stray argument, got exit code %d and\n%s", code, output)
+	}
+	if output, code := runCommand(t, "-threshold", "010"); !strings.Contains(output, "46,x,198") || code != 0 {
+		t.Errorf("for a threshold of 010, got exit code %d and\n%s", code, output)
+	}
+}
+
+// runCommand runs main on the sample, in a process of its own.
+func runCommand(t *testing.T, args ...string) (output string, exitCode int) {
+	t.Helper()
+	command := exec.Command(os.Args[0], args...)
+	command.Env = append(os.Environ(), "RUN_AS_PUBLISH=1")
+	command.Stdin = strings.NewReader(counties)
+	bytes, err := command.Output()
+	if command.ProcessState == nil {
+		t.Fatal(err)
+	}
+	return string(bytes), command.ProcessState.ExitCode()
+}
+
+func TestMain(m *testing.M) {
+	if os.Getenv("RUN_AS_PUBLISH") != "" {
+		main()
+		return
+	}
+	m.Run()
 }
