@@ -6,6 +6,7 @@ package main
 import (
 	"fmt"
 	"math/rand"
+	"slices"
 	"strings"
 	"testing"
 )
@@ -72,5 +73,29 @@ func TestAcceptsWhatASpreadsheetWrites(t *testing.T) {
 	const want = "county,young,\"85 and\nover\",total\n\"Ash, North\",x,x,11\nOak,x,x,18\ntotal,18,11,29\n"
 	if got := printed(file, 5, false); got != want {
 		t.Errorf("got %q, want %q", got, want)
+	}
+}
+
+func TestACommandLineIsObeyedInFullOrRefused(t *testing.T) {
+	random := rand.New(rand.NewSource(1))
+	for range 200 {
+		threshold, showRanges := 1+random.Int63n(50), random.Intn(2) == 0
+		format := pick(random, "-threshold ", "--threshold=") + pick(random, "%d", "%+d", "%03d")
+		options := []string{fmt.Sprintf(format, threshold), fmt.Sprint("-ranges=", showRanges)}
+		if random.Intn(2) == 0 {
+			slices.Reverse(options)
+		}
+
+		want, wantCode := printed(counties, threshold, showRanges), 0
+		if random.Intn(2) == 0 {
+			stray := pick(random, "true", "10", "counties.csv", "-", "–threshold 10", "-threshold ten")
+			options = slices.Insert(options, random.Intn(3), stray)
+			want, wantCode = "", 2
+		}
+
+		line := strings.Join(options, " ")
+		if got, code := runCommand(t, strings.Fields(line)...); got != want || code != wantCode {
+			t.Fatalf("%q: got exit code %d and %q, want %d and %q", line, code, got, wantCode, want)
+		}
 	}
 }
