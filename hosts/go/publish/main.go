@@ -26,11 +26,23 @@ type table struct {
 }
 
 func main() {
-	threshold := flag.Int64("threshold", 5, "hide nonzero counts below this")
+	// flag.Int64 would read 010 as 8.
+	threshold := int64(5)
+	flag.Func("threshold", "hide nonzero counts below this `number` (default 5)", func(text string) (err error) {
+		threshold, err = strconv.ParseInt(text, 10, 64)
+		return err
+	})
 	showRanges := flag.Bool("ranges", false, "print each hidden cell's range in place of x")
 	flag.Parse()
 
-	if err := publish(os.Stdin, os.Stdout, *threshold, *showRanges); err != nil {
+	// Parsing stops at the first word that isn't a flag, so a threshold after it would be ignored.
+	if flag.NArg() > 0 {
+		fmt.Fprintf(os.Stderr, "unexpected argument %q\n", flag.Arg(0))
+		flag.Usage()
+		os.Exit(2)
+	}
+
+	if err := publish(os.Stdin, os.Stdout, threshold, *showRanges); err != nil {
 		fmt.Fprintln(os.Stderr, "publish:", err)
 		os.Exit(1)
 	}
