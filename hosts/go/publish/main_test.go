@@ -60,6 +60,12 @@ func TestRowsAreNotPrintedAsLabels(t *testing.T) {
 		"a label has a line break and a comma, so look for a stray quote")
 }
 
+func TestTotalsAreNotTakenForCounts(t *testing.T) {
+	// Printed as "Ash,x,0,x,4", this would give away the 2.
+	expectRefused(t, ",young,old,Total\nAsh,2,0,2\nElm,3,0,3\nOak,50,60,110\n",
+		`leave out "Total", since totals are added here`)
+}
+
 func expectRefused(t *testing.T, input, want string) {
 	t.Helper()
 	var output strings.Builder
