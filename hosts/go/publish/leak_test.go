@@ -4,6 +4,7 @@ package main
 // program could give it something other than what the user meant.
 
 import (
+	"encoding/csv"
 	"fmt"
 	"math/rand"
 	"slices"
@@ -71,6 +72,48 @@ func TestAnOddFileIsReadAsItsTableOrRefused(t *testing.T) {
 func TestAcceptsWhatASpreadsheetWrites(t *testing.T) {
 	const file = "county,young,\"85 and\nover\"\r\n\"Ash, North\",9,\"2\"\r\nOak,9,9"
 	const want = "county,young,\"85 and\nover\",total\n\"Ash, North\",x,x,11\nOak,x,x,18\ntotal,18,11,29\n"
+	if got := printed(file, 5, false); got != want {
+		t.Errorf("got %q, want %q", got, want)
+	}
+}
+
+func TestTotalsInAFileAreLeftOutOrRefused(t *testing.T) {
+	random := rand.New(rand.NewSource(1))
+	for range 2000 {
+		plain := fileOf(drawRecords(random), ",", "\n")
+		name := pick(random, "total", "Total", "TOTALS", " Total ", "Grand Total")
+		totaled := strings.ReplaceAll(printed(plain, 1, false), "total", name)
+		records, err := csv.NewReader(strings.NewReader(totaled)).ReadAll()
+		if err != nil {
+			t.Fatal(err)
+		}
+
+		// Keep the row of totals, the column or both, in any position.
+		height, width, kept := len(records)-1, len(records[0])-1, pick(random, "row", "column", "both")
+		row, column := 1+random.Intn(height), 1+random.Intn(width)
+		records = moveOrDropLast(records, row, kept != "column")
+		for i, record := range records {
+			records[i] = moveOrDropLast(record, column, kept != "row")
+		}
+
+		file := fileOf(records, ",", "\n")
+		if got, want := printed(file, 5, false), printed(plain, 5, false); got != "" && got != want {
+			t.Fatalf("%q: got %q, want %q or a refusal", file, got, want)
+		}
+	}
+}
+
+func moveOrDropLast[T any](items []T, to int, isKept bool) []T {
+	rest, last := items[:len(items)-1], items[len(items)-1]
+	if !isKept {
+		return rest
+	}
+	return slices.Insert(rest, to, last)
+}
+
+func TestALabelMayMentionATotal(t *testing.T) {
+	const file = "Total,Total: young,Total: old\nAsh total,9,2\nOak total,9,9\n"
+	const want = "Total,Total: young,Total: old,total\nAsh total,x,x,11\nOak total,x,x,18\ntotal,18,11,29\n"
 	if got := printed(file, 5, false); got != want {
 		t.Errorf("got %q, want %q", got, want)
 	}
