@@ -26,3 +26,4 @@
 - The same input always gives the same mask, and protecting a protected mask changes nothing.
 - `publish` prints labels in full, so it refuses a file whose rows seem to have run into them: one with nothing below its header, or with a label that has both a line break and a comma.
 - `publish` reads its threshold in decimal, and uses 5 if there's none. It refuses any argument that isn't one of its flags.
+- `publish` refuses a row or column named "total", "totals" or "grand total", in upper or lower case.

@@ -11,6 +11,7 @@ import (
 	"fmt"
 	"io"
 	"os"
+	"regexp"
 	"slices"
 	"strconv"
 	"strings"
@@ -70,8 +71,13 @@ func readTable(input io.Reader) (*table, error) {
 	if err != nil {
 		return nil, err
 	}
-	if err := checkLayout(records); err != nil {
-		return nil, err
+	// A file with another separator would pass for one column of labels, and be printed in full.
+	if len(records) == 0 || len(records[0]) < 2 {
+		return nil, errors.New("expected a header with at least two columns, separated by commas")
+	}
+	// With other line ends, it would pass for one row of them.
+	if len(records) < 2 {
+		return nil, errors.New("expected rows of counts below the header, on lines that end in LF or CR LF")
 	}
 
 	t := &table{header: records[0]}
@@ -89,28 +95,25 @@ func readTable(input io.Reader) (*table, error) {
 		}
 		t.counts, t.mask = append(t.counts, counts), append(t.mask, marks)
 	}
+	if err := t.checkLabels(); err != nil {
+		return nil, err
+	}
 	return t, nil
 }
 
 const lineBreaks = "\n\v\f\r\u0085\u2028\u2029"
 
-// checkLayout refuses a file whose counts would pass for labels, which are printed in full.
-func checkLayout(records [][]string) error {
-	// With another separator, the file is all one column. With other line ends, it's all one row.
-	if len(records) == 0 || len(records[0]) < 2 {
-		return errors.New("expected a header with at least two columns, separated by commas")
-	}
-	if len(records) < 2 {
-		return errors.New("expected rows of counts below the header, on lines that end in LF or CR LF")
-	}
+var totalLabel = regexp.MustCompile(`(?i)^\s*(grand )?totals?\s*$`)
 
-	labels := slices.Clone(records[0])
-	for _, record := range records[1:] {
-		labels = append(labels, record[0])
-	}
-	for _, label := range labels {
+func (t *table) checkLabels() error {
+	for i, label := range slices.Concat(t.header, t.rowLabels) {
+		// The rows between two stray quotes become one label, which would be printed in full.
 		if strings.ContainsAny(label, lineBreaks) && strings.Contains(label, ",") {
 			return errors.New("a label has a line break and a comma, so look for a stray quote")
+		}
+		// A loop through the file's own totals would hide nothing, since ours give those away.
+		if isCorner := i == 0; !isCorner && totalLabel.MatchString(label) {
+			return fmt.Errorf("leave out %q, since totals are added here", label)
 		}
 	}
 	return nil
