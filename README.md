@@ -52,7 +52,7 @@ Here a *reader* knows the visible cells, the row and column totals, and that no 
 
 Proved of the Stet library, for every table, threshold and mask:
 - Every call finishes, with an answer or one of the errors below. None stops on an overflow, a bad index or a check of its own.
-- Input is called malformed just when the rows are ragged, the mask has another shape, a count is negative, the total doesn't fit in an int64 or the threshold is below 1.
+- Input is called malformed just when the rows are ragged, the mask has another shape, a count is negative, the total doesn't fit in an int64 or the threshold is below 1. The error names a fault that the input really has, and for a negative count, a cell that holds one.
 - Any other table is protected, unless no mask could protect it. Only then is it refused.
 - Once it's protected, every nonzero count below the threshold is hidden, and each hidden cell has at least two possible values.
 - `Protect` only ever turns `Shown` cells into `Hidden` ones, and if it fails, the mask is untouched. It can only read the counts, so they and their totals never change.
@@ -69,7 +69,6 @@ Every call of `Protect` also looks over the ranges before it changes the mask, a
 
 Only tested:
 - **The cost.** Each loop is the cheapest when it's chosen, and spare cells are given back dearest first. On small tables, the mask is compared with that of a plain version which lists every loop. It may not be the cheapest possible: over 200 random 3 by 4 tables, the added cells held 3.4% more people than the best masks' did. Nothing measures that gap on large tables.
-- **Which kind of malformed input** an error reports.
 - **The Go package and its caller,** which test/hosts.sh builds and tests. On three invented tables of 254 counties, a reader written in Go, which shares no code with the library, works out every range again and checks that each added cell is needed.
 
 The tests also compare the proved answers with those of a reader who tries every small table, in case a claim says the wrong thing.

@@ -79,10 +79,26 @@ pub spec fn is_valid(counts: [List<Int>], mask: [List<Mark>]) -> Bool {
   is_well_formed(counts, mask) and totals_fit(counts)
 }
 
+spec fn positive_sum(row: [Int]) -> Int { row.sum(count => max(count, 0)) }
+
+// Whether the table or its mask really has this fault.
+pub spec fn has_fault(counts: [List<Int>], mask: [List<Mark>], fault: InputError) -> Bool {
+  match fault {
+    :ragged_rows => any row in counts { row.size != counts[0].size }
+    :wrong_mask_shape => same_shape(counts, counts) and not same_shape(counts, mask)
+    :negative_count(Cell { row, column }) => {
+      row < counts.size and column < counts[row].size and counts[row][column] < 0
+    }
+    :total_too_large => counts.sum(row => positive_sum(row)) > Int.max_value()
+    :threshold_below_one => false
+  }
+}
+
 // Once this has passed, no sum of a table's cells can overflow.
 pub fn validate(counts: [List<Int>], mask: [List<Mark>]) fails InputError {
   claim succeeds == (is_well_formed(counts, mask) and grand_total(counts) <= Int.max_value())
   claim if succeeds { is_valid(counts, mask) }
+  claim if fails InputError(fault) { has_fault(counts, mask, fault) }
 
   width = column_count(counts)
   if counts.any(row => row.size != width) { fail :ragged_rows }
@@ -96,6 +112,8 @@ pub fn validate(counts: [List<Int>], mask: [List<Mark>]) fails InputError {
 
     for column, count in counts[row] {
       invariant total == grand_total(counts[..row]) + counts[row][..column].sum()
+      invariant total
+        == counts[..row].sum(done => positive_sum(done)) + positive_sum(counts[row][..column])
       invariant every done in 0..column { counts[row][done] >= 0 }
 
       if count < 0 { fail :negative_count(Cell { row, column }) }

@@ -35,6 +35,14 @@ export fn protect(
     == not (threshold >= 1
       and is_well_formed(counts, old mask)
       and grand_total(counts) <= Int.max_value())
+  claim if fails InputError(fault) {
+    if fault is :threshold_below_one {
+      threshold < 1
+    } else {
+      grid.has_fault(counts, old mask, fault)
+    }
+  }
+
   claim if succeeds { only_hides_shown_cells(old mask, mask) }
   claim if succeeds { hides_small_counts(counts, threshold, mask) }
   claim if succeeds { is_safe(counts, mask) }
@@ -109,6 +117,7 @@ export fn possible_ranges(counts: [List<Int>], mask: [List<Mark>]) -> List<List<
   claim never panics
   claim terminates
   claim succeeds == (is_well_formed(counts, mask) and grand_total(counts) <= Int.max_value())
+  claim if fails InputError(fault) { grid.has_fault(counts, mask, fault) }
   claim if succeeds { audit.are_exact(result, counts, mask) }
 
   grid.validate(counts, mask)
