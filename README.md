@@ -68,7 +68,7 @@ Where the proofs stop:
 Every call of `Protect` also looks over the ranges before it changes the mask, and would end with `ErrStopped` if a hidden cell had only one value. That's proved never to happen.
 
 Only tested:
-- **The cost.** Each loop is the cheapest when it's chosen, and spare cells are given back dearest first. On small tables, the mask is compared with that of a plain version which lists every loop. It may not be the cheapest possible: over 200 random 3 by 4 tables, the added cells held 3.4% more people than the best masks' did. Nothing measures that gap on large tables.
+- **The cost.** Each loop is the cheapest when it's chosen, and spare cells are given back dearest first. On small tables, the mask is compared with that of a plain version which lists every loop. It may not be the cheapest possible: over 200 random 3 by 4 tables, the added cells held 3.4% more people than the best masks' did, though a single table's can hold about twice as many. On three invented tables of 254 to 3,144 counties, two masks hide the fewest people possible, and the third is within 12%.
 - **The Go package and its caller,** which test/hosts.sh builds and tests. On three invented tables of 254 counties, a reader written in Go, which shares no code with the library, works out every range again and checks that each added cell is needed.
 
 The tests also compare the proved answers with those of a reader who tries every small table, in case a claim says the wrong thing.

@@ -46,6 +46,42 @@ func TestTheLargestStateBySingleYearOfAge(t *testing.T) {
 	}
 }
 
+func TestLargeMasksHideFewMorePeopleThanAnyMaskMust(t *testing.T) {
+	const threshold = 10
+	for _, test := range []struct {
+		counties, ages int
+		percent        int64 // The spec sets no figure, so these are what was measured.
+	}{{254, 18, 112}, {254, 101, 100}, {3144, 18, 100}} {
+		counts := inventTable(test.counties, test.ages)
+		mask := NewMask(counts)
+		if _, err := Protect(counts, threshold, mask); err != nil {
+			t.Fatal(err)
+		}
+
+		// A row with just one small count has to hide another cell, at best its cheapest.
+		var added, least int64
+		for i, row := range counts {
+			smallCells, cheapest := 0, int64(math.MaxInt64)
+			for j, count := range row {
+				if 0 < count && count < threshold {
+					smallCells++
+					continue
+				}
+				cheapest = min(cheapest, count)
+				if mask[i][j] == Hidden {
+					added += count
+				}
+			}
+			if smallCells == 1 {
+				least += cheapest
+			}
+		}
+		if added < least || added*100 > least*test.percent {
+			t.Errorf("%+v: the added cells hold %d people, and the bound is %d", test, added, least)
+		}
+	}
+}
+
 func TestGoroutinesMayShareATable(t *testing.T) {
 	counts := inventTable(40, 18)
 	wantMask := NewMask(counts)
