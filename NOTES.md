@@ -1,11 +1,13 @@
 # Notes
 
 ## Open questions for the owner
-- **Is a small total safe to publish?** The spec publishes every total and never alters one, so a county of 2 people shows a total of 2. Only its cells are hidden.
-- **Are two values enough?** The spec asks for no more, so a hidden cell's range may be as narrow as 1 to 2, which shows that somebody is there. The ranges let the office see that before it publishes.
-- **What does a reader know?** We take "everything published" to be the visible cells, the row and column totals, and that no count is negative. A reader who has other tables of the same people, or who works out which tables would have led to this mask, may rule out more.
-- **May a zero be hidden to protect another cell?** We say yes, since some tables can't be protected otherwise. A zero that everybody knows, such as children in a prison, has to be marked public.
-- **What is "inexpensive"?** We take it to be the fewest people hidden, and then the fewest cells.
+- **Might a reader know the method?** We take "everything published" to be the visible cells, the row and column totals, and that no count is negative. A reader who also has this library and the threshold can rule out each table that would have led to another mask. With the rows 2 21 0, 33 12 2 and 6 19 0 and a threshold of 5, that reveals both 2s, though their ranges are 0 to 2. It revealed a small count in 7% of 3,489 random 3 by 3 tables, and none in one of 254 counties by 18 ages. Resisting it would take wider ranges or a secret, random choice of cells. Other tables of the same people can reveal more too.
+- **Is a small total safe to publish?** The spec publishes every total and never alters one, so a county of 2 people shows a total of 2. Only its cells are hidden. The alternative is to refuse the table.
+- **Are two values enough?** The spec asks for no more, so a hidden cell's range may be as narrow as 1 to 2, which shows that somebody is there. The ranges let the office see that before it publishes. A minimum width would hide more cells.
+- **May a zero be hidden to protect another cell?** We say yes, since some tables can't be protected otherwise. A zero that everybody knows, such as children in a prison, has to be marked public. In the README's sample, a reader who knows that nobody in Dunes is 85 or over can work out all four cells.
+- **What is "inexpensive"?** We take it to be the fewest people hidden, and then the fewest cells. Loops are chosen one at a time, so with the rows 26 3 33, 43 3 3 and 7 32 3 and a threshold of 5, the added cells hold 65 people where 33 would do. An exact search would only suit small tables.
+- **Will real files go through `publish`?** It's a sample caller, and has to trust a file's layout. If the header or the column of names is missing, the counts there are printed as labels, since ages and county codes are numbers too. A total under a name such as "All ages" is taken for counts, and can give hidden cells away. Telling it which labels to expect would stop both.
+- **Will tables be much larger than a state's counties?** Time can grow faster than the square of the rows, and README.md has the figures. Tables of a nation's tracts would need faster searches.
 
 ## Rules that must always hold
 1. Every nonzero count below the threshold is hidden.

@@ -20,7 +20,7 @@ Dunes,0..2,41,17,0..2,60
 Elk Flat,28,115,46,9,198
 total,6176,17647,3926,493,28242
 ```
-The input has no totals, and a count that ends in `!` is already public. Without `-ranges`, a hidden cell is printed as `x`.
+The input's first row and first column are labels, which are printed as they are. It mustn't have totals or subtotals, since those can give a hidden cell away. A count that ends in `!` is already public. Without `-ranges`, a hidden cell is printed as `x`.
 
 ## Call it from Go
 Build the library as above. In your go.mod, write `require smallcounts v0.0.0` and `replace smallcounts => PATH/hosts/go`. Then import `"smallcounts"`:
@@ -41,14 +41,15 @@ if err != nil {
 fmt.Println(mask[0][0] == smallcounts.Hidden, ranges[0][0])
 // Output: true {0 12}
 ```
+- Pass the counts without any totals or subtotals.
 - A mask marks each cell as `Shown`, `Hidden` or `Public`, and `Protect` edits it in place. Cells that you hid yourself are protected too.
 - If no mask could protect the table, the error is a `*Refusal`, which names a cell and the reason.
 - `PossibleRanges(counts, mask)` audits any mask. A hidden cell whose `Low` equals its `High` can be worked out.
 
-An invented state of 254 counties by 101 ages takes about 12 ms, and a nation of 3,144 counties 0.6 s and 45 MB. The hardest tables that we tried at those sizes took 0.4 s and 17 s.
+An invented state of 254 counties by 101 ages takes about 12 ms, and a nation of 3,144 counties 0.6 s and 45 MB. The hardest tables that we tried at those sizes took 0.4 s and, with half of the nation's counties wholly hidden, 62 s. Taller tables slow down quickly: with 18 columns, 20,000 rows take 7 s, and 85,000 over three minutes.
 
 ## What's proved
-Here a *reader* knows the visible cells, the row and column totals, and that no count is negative. [NOTES.md](NOTES.md) says what that leaves out.
+Here a *reader* knows the visible cells, the row and column totals, and that no count is negative. Someone who knows more, even just how this library chooses its cells, can sometimes work out a hidden count. [NOTES.md](NOTES.md) has an example.
 
 Proved of the Stet library, for every table, threshold and mask:
 - Every call finishes, with an answer or one of the errors below. None stops on an overflow, a bad index or a check of its own.
