@@ -68,7 +68,7 @@ pub fn confirm_safe(counts: [List<Int>], mask: [List<Mark>]) -> List<List<Range>
   all = ranges(counts, mask)
   prove every row in 0..all.size {
     every column in 0..all[row].size {
-      if mask[row][column] is :hidden { all[row][column].has_two_values() }
+      if mask[row][column].hides() { all[row][column].has_two_values() }
     }
   } by {
     prove all[row][column].is_exact(counts, mask, Cell { row, column })
@@ -89,7 +89,7 @@ fn leaves_doubt(mask: [List<Mark>], all: [List<Range>]) -> Bool {
   }
 
   every row in 0..all.size {
-    every column, range in all[row] { mask[row][column] is not :hidden or range.has_two_values() }
+    every column, range in all[row] { not mask[row][column].hides() or range.has_two_values() }
   }
 }
 

@@ -18,7 +18,7 @@ data PricedLoop { legs: List<Leg>, cost: Cost }
 // The loop lets `cell` move one way or the other, and has no public cell.
 pub fn cheapest_loop(counts: [List<Int>], mask: [List<Mark>], cell: Cell) -> List<Leg>? {
   proved require is_well_formed(counts, mask) and is_inside(counts, cell)
-  proved require mask[cell.row][cell.column] is :hidden
+  proved require mask[cell.row][cell.column].hides()
   claim never panics
   claim terminates
   claim if result is some(legs) { links.is_loop_either_way(legs, counts, widest(mask), cell) }
@@ -36,7 +36,7 @@ fn cheapest_toward(
   direction: Direction,
 ) -> PricedLoop? {
   proved require is_well_formed(counts, mask) and is_inside(counts, cell)
-  proved require mask[cell.row][cell.column] is :hidden
+  proved require mask[cell.row][cell.column].hides()
   claim never panics
   claim terminates
   claim if result is some(found) {
@@ -108,7 +108,7 @@ fn Cost.with_cell(self, count: Int, mark: Mark, direction: Direction) -> Cost? {
   if not direction.can_move(count) { return none }
 
   match mark {
-    :hidden => self
+    :hidden | :sensitive => self
     :shown => Cost { people: @people + count, cells: @cells + 1 }
     :public => none
   }

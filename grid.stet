@@ -9,8 +9,11 @@ pub spec fn Cell.comes_before(self, other: Cell) -> Bool {
 }
 
 // What a mask says of one cell. A `shown` cell is to be published, but could still be hidden. A
-// `public` one is known already, so hiding it would keep nothing from a reader.
-pub type Mark = shown | hidden | public
+// `public` one is known already, so hiding it would keep nothing from a reader. A `sensitive` one
+// is hidden, and needs the same care as a small count.
+pub type Mark = shown | hidden | public | sensitive
+
+pub fn Mark.hides(self) -> Bool { self is :hidden | :sensitive }
 
 pub type InputError =
   | ragged_rows
@@ -37,7 +40,9 @@ pub spec fn is_well_formed(counts: [List<Int>], mask: [List<Mark>]) -> Bool {
 }
 
 pub spec fn is_hidden(mask: [List<Mark>], row: Int, column: Int) -> Bool {
-  0 <= row < mask.size and 0 <= column < mask[row].size and mask[row][column] is :hidden
+  0 <= row < mask.size
+    and 0 <= column < mask[row].size
+    and mask[row][column] is :hidden | :sensitive
 }
 
 pub spec fn only_hides_shown_cells(before: [List<Mark>], after: [List<Mark>]) -> Bool {
@@ -56,7 +61,7 @@ pub spec fn widest(mask: [List<Mark>]) -> [List<Mark>] {
     and every row in 0..mask.size { result[row].size == mask[row].size }
   claim every row in 0..mask.size {
     every column in 0..mask[row].size {
-      (result[row][column] is :hidden) == (mask[row][column] is not :public)
+      result[row][column].hides() == (mask[row][column] is not :public)
     }
   }
 
@@ -139,7 +144,7 @@ pub fn hidden_cells(mask: [List<Mark>]) -> List<Cell> {
     for column, mark in marks {
       invariant lists_hidden_before(cells, mask, Cell { row, column })
 
-      if mark is :hidden { cells.push(Cell { row, column }) }
+      if mark.hides() { cells.push(Cell { row, column }) }
     }
   }
 

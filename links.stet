@@ -266,7 +266,7 @@ pub fn Links.new(mask: [List<Mark>]) -> Links {
   var rows_of = List.filled(column_count(mask), List<Size>())
   for row in 0..mask.size {
     for column, mark in mask[row] {
-      if mark is :hidden {
+      if mark.hides() {
         columns_of[row].push(column)
         rows_of[column].push(row)
       }
@@ -404,5 +404,5 @@ fn Links.can_move(
   column: Size,
   direction: Direction,
 ) -> Bool {
-  @mask[row][column] is :hidden and direction.can_move(counts[row][column])
+  @mask[row][column].hides() and direction.can_move(counts[row][column])
 }

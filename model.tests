@@ -33,7 +33,7 @@ fn fillings(row: [Int], marks: [Mark], total: Int) -> List<List<Int>> {
   }
 
   for value in 0..=total {
-    if marks[0] is :hidden or value == row[0] {
+    if marks[0] is :hidden | :sensitive or value == row[0] {
       for rest in fillings(row[1..], marks[1..], total - value) { found.push([value] + rest) }
     }
   }

@@ -36,7 +36,7 @@ pub spec fn fits_rows(other: [List<Int>], counts: [List<Int>], mask: [List<Mark>
     and (every row in 0..counts.size { other[row].sum() == counts[row].sum() })
     and every row in 0..counts.size {
       every column in 0..width_of(counts) {
-        mask[row][column] is :hidden or other[row][column] == counts[row][column]
+        mask[row][column].hides() or other[row][column] == counts[row][column]
       }
     }
 }
@@ -96,7 +96,7 @@ pub proof fn hiding_more_keeps_doubt(
   require same_shape(mask, wider)
   require every row in 0..mask.size {
     every column, mark in mask[row] {
-      if mark is :hidden { wider[row][column] is :hidden }
+      if mark.hides() { wider[row][column].hides() }
     }
   }
 

@@ -5,7 +5,8 @@ import ./grid { Cell, Mark }
 
 pub fn at(row: Size, column: Size) -> Cell { Cell { row, column } }
 
-// Reads a mask such as "x.. .xP", with a word for each row: x is hidden, . shown and P public.
+// Reads a mask such as "x.. .xP", with a word for each row: x is hidden, . shown, P public and
+// ? sensitive.
 pub fn mask_of(picture: Str) -> List<List<Mark>> {
   picture.words().map(word => word.bytes.map(mark_of))
 }
@@ -15,6 +16,7 @@ fn mark_of(letter: u8) -> Mark {
     '.' => :shown
     'x' => :hidden
     'P' => :public
+    '?' => :sensitive
     else => panic("not a mark")
   }
 }

@@ -98,7 +98,7 @@ export fn protect(
   } by {
     prove every row in 0..mask.size {
       every column in 0..mask[row].size {
-        if required[row][column] is :hidden { narrower[row][column] is :hidden }
+        if required[row][column].hides() { narrower[row][column].hides() }
       }
     } by {
       prove has_to_be_hidden(counts, threshold, mask, Cell { row, column })
@@ -127,7 +127,7 @@ export fn possible_ranges(counts: [List<Int>], mask: [List<Mark>]) -> List<List<
 spec fn hides_small_counts(counts: [List<Int>], threshold: Int, mask: [List<Mark>]) -> Bool {
   same_shape(counts, mask) and every row in 0..counts.size {
     every column, count in counts[row] {
-      if 0 < count < threshold { mask[row][column] is :hidden }
+      if 0 < count < threshold { mask[row][column].hides() }
     }
   }
 }
@@ -219,11 +219,12 @@ fn with_small_counts_hidden(
   for row in 0..counts.size {
     for column, count in counts[row] {
       if count == 0 or count >= threshold { continue }
-      if mask[row][column] is :public {
-        fail Refusal { cell: Cell { row, column }, reason: :already_public }
-      }
 
-      marked[row][column] = :hidden
+      match mask[row][column] {
+        :shown => marked[row][column] = :hidden
+        :hidden | :sensitive => {}
+        :public => fail Refusal { cell: Cell { row, column }, reason: :already_public }
+      }
     }
   }
 

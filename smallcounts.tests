@@ -33,7 +33,7 @@ test "a malformed table has no ranges" {
 }
 
 test "a range holds just the values that a reader finds by trying every table" (seed: u64) {
-  sample = small_sample(seed, "xxxxxx.P")
+  sample = small_sample(seed, each("xxxxxx.P", "xxx???.P"))
   ranges = possible_ranges(sample.counts, sample.mask)
   expect ranges.map(row => row.map(values_in)) == model.possible_values(sample.counts, sample.mask)
 }
@@ -67,6 +67,11 @@ test "small counts that protect each other need no more" {
 
 test "a cell that the office hid is protected too" {
   expect protected([[each(0, 50), 9], [9, 9]], "x. ..") == mask_of("xx xx")
+}
+
+test "a sensitive cell is protected like a hidden one, and keeps its mark even if it's small" {
+  expect protected([[each(0, 2, 50), 9], [9, 9]], "?. ..") == mask_of("?x xx")
+  expect protected([[2, 9, 50], [9, 9, 50]], "..? ..?") == mask_of("x.? x.?")
 }
 
 test "zeros are hidden where a loop needs them" {
@@ -141,7 +146,7 @@ test "protecting a protected mask changes nothing" (seed: u64) {
 
 test "a reader who tries every table agrees with each mask and each refusal" (seed: u64) {
   // With many public cells, there are often several cells that a refusal could name.
-  Sample { counts, mask } = small_sample(seed, each("..........xP", "...xxPP"))
+  Sample { counts, mask } = small_sample(seed, each("..........xP", "...xxPP", "......x?P"))
   var after = copy mask
   ranges = protect(counts, 2, edit after) catch Refusal(refusal) {
     expect after == mask
@@ -155,8 +160,8 @@ test "a reader who tries every table agrees with each mask and each refusal" (se
   expect ranges.map(row => row.map(values_in)) == values
   for row, marks in after {
     for column, mark in marks {
-      if counts[row][column] == 1 { expect mark is :hidden }
-      if mark is :hidden { expect values[row][column].size >= 2 }
+      if counts[row][column] == 1 and mask[row][column] is not :sensitive { expect mark is :hidden }
+      if mark is :hidden | :sensitive { expect values[row][column].size >= 2 }
       if mark != mask[row][column] { expect mask[row][column] is :shown and mark is :hidden }
     }
   }
@@ -167,7 +172,7 @@ fn model_refusal(counts: [List<Int>], mask: [List<Mark>]) -> Refusal? {
   var refusals = List<Refusal>()
   for row, marks in mask {
     for column, mark in marks {
-      if counts[row][column] != 1 and mark is not :hidden { continue }
+      if counts[row][column] != 1 and mark is :shown | :public { continue }
 
       cell = at(row, column)
       if model_reason(counts, mask, cell) is some(reason) {

@@ -18,7 +18,7 @@ var (
 	ErrThreshold       = errors.New("the threshold is below 1")
 )
 
-// ErrStopped means that the library couldn't finish the call: a Mark wasn't one of the three,
+// ErrStopped means that the library couldn't finish the call: a Mark wasn't one of the four,
 // memory ran out, or one of its own checks found a bug.
 var ErrStopped = errors.New("the call was stopped")
 

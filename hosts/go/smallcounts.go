@@ -32,7 +32,12 @@ const (
 	Hidden Mark = C.smallcounts_Mark_hidden
 	// Public cells are known already, so hiding one would keep nothing from a reader.
 	Public Mark = C.smallcounts_Mark_public
+	// Sensitive cells are hidden, and need the same care as a small count. They keep this mark.
+	Sensitive Mark = C.smallcounts_Mark_sensitive
 )
+
+// Hides reports whether a cell with this mark has to be left out of what's published.
+func (m Mark) Hides() bool { return m == Hidden || m == Sensitive }
 
 // A Range is the least and the most that a cell could be. Both ends are included.
 type Range struct{ Low, High int64 }
@@ -46,7 +51,7 @@ func NewMask(counts [][]int64) [][]Mark {
 	return mask
 }
 
-// Protect marks each nonzero count below the threshold as Hidden, along with enough other cells
+// Protect hides each nonzero count below the threshold, and marks enough other cells as Hidden
 // that every hidden cell has at least two possible values. It returns each cell's range.
 //
 // After an error the mask is untouched, and the table isn't safe to publish with it. The error is

@@ -10,7 +10,7 @@ import (
 
 // maskOf reads a mask such as "x.. .xP", with a word for each row.
 func maskOf(picture string) [][]Mark {
-	marks := map[rune]Mark{'.': Shown, 'x': Hidden, 'P': Public}
+	marks := map[rune]Mark{'.': Shown, 'x': Hidden, 'P': Public, '?': Sensitive}
 	var mask [][]Mark
 	for _, word := range strings.Fields(picture) {
 		var row []Mark
@@ -59,7 +59,7 @@ func TestMalformedCalls(t *testing.T) {
 		{[][]int64{{1, 2}}, nil, ErrMaskShape},
 		{[][]int64{{1, -2}}, maskOf(".."), ErrNegativeCount},
 		{[][]int64{{1, math.MaxInt64}}, maskOf(".."), ErrTotalTooLarge},
-		{[][]int64{{1, 2}}, [][]Mark{{Shown, 3}}, ErrStopped},
+		{[][]int64{{1, 2}}, [][]Mark{{Shown, 4}}, ErrStopped},
 	} {
 		if _, err := PossibleRanges(test.counts, test.mask); !errors.Is(err, test.want) {
 			t.Errorf("got %v, want %v", err, test.want)
@@ -80,6 +80,22 @@ func TestProtectEditsOnlyTheMask(t *testing.T) {
 	expectEqual(t, mask, maskOf("x.x .P. x.x"))
 	expectEqual(t, ranges[2], []Range{{2, 14}, {90, 90}, {9, 21}})
 	expectEqual(t, counts, [][]int64{{2, 50, 10}, {60, 70, 80}, {12, 90, 11}})
+}
+
+func TestASensitiveCellIsHiddenAndKeepsItsMark(t *testing.T) {
+	counts, mask := [][]int64{{7, 5, 6}, {20, 0, 0}}, maskOf("?.. ...")
+	ranges, err := Protect(counts, 5, mask)
+	expectEqual(t, err, nil)
+	expectEqual(t, mask, maskOf("?x. xx."))
+	expectEqual(t, ranges[0][0], Range{7, 12})
+
+	audited, err := PossibleRanges(counts, mask)
+	expectEqual(t, err, nil)
+	expectEqual(t, audited, ranges)
+
+	for mark, want := range map[Mark]bool{Shown: false, Hidden: true, Public: false, Sensitive: true} {
+		expectEqual(t, mark.Hides(), want)
+	}
 }
 
 func TestProtectAcceptsEmptyTables(t *testing.T) {
