@@ -3,7 +3,7 @@
 part proofs/loops
 
 import ./grid { Cell, Mark, is_hidden, is_valid, is_well_formed, same_shape, totals_fit, width_of }
-import ./links { Direction, Leg, Links, are_movable, is_loop, is_loop_either_way }
+import ./links { Direction, Leg, Links, are_movable, goes_through, is_loop, is_loop_either_way }
 import ./reader { column_total, count_at, count_in, is_consistent, is_inside, is_possible }
 
 // Both ends are included.
@@ -167,6 +167,27 @@ fn push_to_limit(
   }
 
   guess[cell.row][cell.column]
+}
+
+// Moves as many people around a loop as it has room for.
+pub fn move_around(
+  edit guess: List<List<Int>>,
+  legs: [Leg],
+  direction: Direction,
+  mask: ProofOnly<List<List<Mark>>>,
+  cell: ProofOnly<Cell>,
+) {
+  proved require is_valid(guess, mask) and is_loop(legs, cell)
+  proved require are_movable(legs, guess, mask, direction)
+  claim never panics
+  claim is_consistent(guess, old guess, mask)
+  claim direction.is_past(count_at(guess, cell), count_at(old guess, cell))
+  claim every other: Cell {
+    count_at(guess, other) == count_at(old guess, other) or goes_through(legs, other)
+  }
+
+  amount = direction.sign * capacity(guess, legs, direction, mask)
+  shift(edit guess, legs, amount, mask, cell)
 }
 
 // How far a loop can move before one of its cells is empty.
