@@ -3,7 +3,7 @@
 part proofs/loops
 
 import ./grid { Cell, Mark, is_hidden, is_valid, is_well_formed, same_shape, totals_fit, width_of }
-import ./links { Direction, Leg, Links, are_movable, goes_through, is_loop, is_loop_either_way }
+import ./links { Direction, Leg, Links, are_movable, goes_through, is_loop }
 import ./reader { column_total, count_at, count_in, is_consistent, is_inside, is_possible }
 
 // Both ends are included.

@@ -4,29 +4,35 @@ part proofs/frontier
 
 import ./grid { Cell, Mark, column_count, is_well_formed, widest, width_of }
 import ./links { Direction, Leg, Trail, are_movable, is_at_limit, is_loop, is_movable }
-import ./reader { is_in_doubt, is_inside }
+import ./reader { is_inside }
+import ./spread { Spread }
 
 // What readers lose: the people in the cells that are newly hidden, and to break ties, the cells.
 // The search also prices stepping back over the cell that it came by, which an Int might not hold.
-type Cost { people: i128 = 0, cells: Int = 0 }
+pub type Cost { people: i128 = 0, cells: Int = 0 }
   claim 0 <= @people <= @cells * Int.max_value()
 
 Cost is Ordered
 
-data PricedLoop { legs: List<Leg>, cost: Cost }
+pub data PricedLoop { legs: List<Leg>, direction: Direction, cost: Cost }
 
-// The loop lets `cell` move one way or the other, and has no public cell.
-pub fn cheapest_loop(counts: [List<Int>], mask: [List<Mark>], cell: Cell) -> List<Leg>? {
-  proved require is_well_formed(counts, mask) and is_inside(counts, cell)
+// The loop lets `cell` go lower in the spread's low table or higher in its high one, and has no
+// public cell.
+pub fn cheapest_loop(spread: Spread, mask: [List<Mark>], cell: Cell) -> PricedLoop? {
+  proved require spread.fits(mask) and is_inside(spread.counts, cell)
   proved require mask[cell.row][cell.column].hides()
   claim never panics
   claim terminates
-  claim if result is some(legs) { links.is_loop_either_way(legs, counts, widest(mask), cell) }
-  claim if result is none { not is_in_doubt(counts, widest(mask), cell) }
+  claim if result is some(found) {
+    is_loop(found.legs, cell) and spread.can_move(found.legs, widest(mask), found.direction)
+  }
 
-  up = cheapest_toward(counts, mask, cell, :up)
-  down = cheapest_toward(counts, mask, cell, :down) else return up?.legs
-  if up is some(found) and found.cost <= down.cost { found.legs } else { down.legs }
+  claim if result is none { spread.is_stuck(widest(mask), cell) }
+
+  // A shown cell has never moved, so it costs the same in either table.
+  up = cheapest_toward(spread.high, mask, cell, :up)
+  down = cheapest_toward(spread.low, mask, cell, :down) else return up
+  if up is some(found) and found.cost <= down.cost { found } else { down }
 }
 
 fn cheapest_toward(
@@ -71,7 +77,11 @@ fn cheapest_toward(
         next = cost.with_cell(count, mask[row][column], direction.opposite()) else continue
         if frontier.offer(:column(column), next) { trail.reach_column(column, row) }
       }
-      :column(column) if column == cell.column => return PricedLoop { legs: trail.to_loop(), cost }
+      :column(column) if column == cell.column => return PricedLoop {
+        legs: trail.to_loop(),
+        direction,
+        cost,
+      }
       :column(column) => for row in 0..counts.size {
         invariant trail.start == cell
           and frontier.is_searching(counts, widest(mask), direction, trail, line)

@@ -1,11 +1,12 @@
+import ./audit
 import ./links { cells_of }
 import ./model
 import ./samples { at, mask_of, small_sample }
 
 // The mask once the cheapest loop through the top left cell is hidden.
 fn with_loop(counts: [List<Int>], take mask: List<List<Mark>>) -> List<List<Mark>>? {
-  legs = try cheapest_loop(counts, mask, at(0, 0))
-  for cell in cells_of(legs) { mask[cell.row][cell.column] = :hidden }
+  found = try cheapest_loop(Spread.new(counts), mask, at(0, 0))
+  for cell in cells_of(found.legs) { mask[cell.row][cell.column] = :hidden }
   mask
 }
 
@@ -49,7 +50,7 @@ test "no mask protects the cell at less cost" (seed: u64) {
   mask[0][0] = :hidden
 
   costs = model.wider_masks(mask)
-    .filter(wider => links.Links.new(wider).any_loop(sample.counts, at(0, 0)) is not none)
+    .filter(wider => not audit.is_exposed(sample.counts, wider, at(0, 0)))
     .map(wider => hidden_cost(sample.counts, wider))
   expect with_loop(sample.counts, mask).map(found => hidden_cost(sample.counts, found))
     == costs.min()

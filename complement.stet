@@ -1,70 +1,96 @@
 // Chooses the complementary cells: those that are hidden only to protect others. Finding the
-// cheapest set of them is NP-hard, so this closes the cheapest loop for one cell at a time, and
+// cheapest set of them is NP-hard, so this closes the cheapest loops for one cell at a time, and
 // then gives back the cells that later loops have made unnecessary.
 
 part proofs/plan
 
-import ./audit
 import ./cheapest { cheapest_loop }
 import ./grid {
   Cell, Mark, hidden_cells, is_hidden, is_valid, only_hides_shown_cells, same_shape, widest,
 }
-import ./links { Leg, Links, cells_of, goes_through, is_loop_either_way, is_remarked }
-import ./reader { gives_away, has_no_spare_cell, is_in_doubt, is_inside, is_safe }
+import ./links { Leg, Links, cells_of, goes_through, is_remarked }
+import ./reader { count_at, has_width, is_in_doubt, is_inside, is_safe }
+import ./spread { Spread, are_enough }
 
-// No loop that avoids the public cells goes through this one.
-pub data NoLoop { cell: Cell }
+// Names a cell that no mask gives the width that it needs. Every cell could be protected if none
+// needed more than `greatest_width`. If that's 0, this is the first cell that has no loop at all.
+pub data TooNarrow { cell: Cell, greatest_width: Int }
 
-// Returns the mask with enough shown cells hidden that every hidden cell is on a loop.
-pub fn choose(counts: [List<Int>], mask: [List<Mark>]) -> List<List<Mark>> fails NoLoop {
-  proved require is_valid(counts, mask)
+// Returns the mask with enough shown cells hidden that each of its hidden cells has the width that
+// `widths` asks of it.
+pub fn choose(counts: [List<Int>], mask: [List<Mark>], widths: [List<Int>]) -> List<List<Mark>>
+    fails TooNarrow {
+  proved require is_valid(counts, mask) and are_widths(widths, mask)
   claim never panics
   claim terminates
   claim if succeeds {
-    only_hides_shown_cells(mask, result) and is_safe(counts, result)
+    only_hides_shown_cells(mask, result)
+      and is_safe(counts, result)
+      and gives_widths(counts, mask, widths, result)
   }
 
-  claim if succeeds { has_no_spare_cell(counts, mask, result) }
-  claim if fails NoLoop { cell } {
-    is_hidden(mask, cell.row, cell.column) and not is_in_doubt(counts, widest(mask), cell)
-  }
-
-  claim if fails NoLoop { cell } {
-    every earlier: Cell {
-      if earlier.comes_before(cell) and is_hidden(mask, earlier.row, earlier.column) {
-        is_in_doubt(counts, widest(mask), earlier)
-      }
+  claim if succeeds { has_no_spare_cell(counts, mask, widths, result) }
+  claim if fails TooNarrow { cell, greatest_width } {
+    if greatest_width == 0 {
+      is_first_exposed(counts, mask, cell)
+    } else {
+      is_first_too_narrow(counts, mask, widths, cell)
+        and is_a_limit(counts, mask, widths, greatest_width)
+        and every other: Cell {
+          if is_hidden(mask, other.row, other.column) {
+            has_width(counts, widest(mask), other, min(greatest_width, count_at(widths, other)))
+          }
+        }
     }
   }
 
   var plan = Plan {
-    counts,
+    spread: Spread.new(counts),
+    widths,
     links: Links.new(mask),
     dependents: Map(),
     given: proof_only(mask),
-    loops: proof_only(SpecMap<Cell, List<Leg>>()),
+    supports: proof_only(SpecMap<Cell, List<Cell>>()),
   }
 
-  // Hiding a cell never breaks a loop, so no early choice can cause a later failure.
+  // Hiding a cell never narrows a range, so no early choice can cause a later failure.
   cells = hidden_cells(mask)
+  var stuck: Cell? = none, greatest_width = Int.max_value()
   for at, cell in cells {
-    invariant plan.counts == counts and plan.given == mask and plan.hides_its_extras()
+    invariant plan.is_for(counts, mask, widths) and plan.hides_its_extras()
     invariant every done in cells[..at] {
-      plan.loops.has(done) and is_in_doubt(counts, widest(mask), done)
+      has_width(counts, widest(mask), done, min(greatest_width, count_at(widths, done)))
     }
 
-    plan.close_loop(cell)
-    proof audit.loop_leaves_doubt(plan.loops[cell], counts, widest(mask), cell)
+    invariant if stuck is some(first) {
+      is_first_too_narrow(counts, mask, widths, first)
+        and is_a_limit(counts, mask, widths, greatest_width)
+    } else {
+      greatest_width == Int.max_value() and every done in cells[..at] { plan.supports.has(done) }
+    }
+
+    // Once a cell is stuck, all that's left to learn is whether another is narrower still.
+    needed = min(widths[cell.row][cell.column], greatest_width)
+    reached = plan.close_loops(cell, needed)
+    if reached == 0 { fail TooNarrow { cell, greatest_width: 0 } }
+    if reached < needed {
+      stuck = stuck else cell
+      greatest_width = reached
+    }
+
+    if stuck is none { plan.record_loops(cell) }
   }
+
+  if stuck is some(cell) { fail TooNarrow { cell, greatest_width } }
 
   dearest_first = plan.dependents.keys().sorted_by(extra => -counts[extra.row][extra.column])
   for at, extra in dearest_first {
-    invariant plan.counts == counts and plan.given == mask and plan.hides_its_extras()
-    invariant every cell in cells { plan.loops.has(cell) }
+    invariant plan.is_for(counts, mask, widths) and plan.hides_its_extras()
+    invariant every cell in cells { plan.supports.has(cell) }
     invariant every later in at..dearest_first.size { plan.dependents.has(dearest_first[later]) }
     invariant every kept: Cell {
       if plan.dependents.has(kept) {
-        dearest_first[at..].has(kept) or is_needed(counts, mask, plan.links.mask, kept)
+        dearest_first[at..].has(kept) or is_needed(counts, mask, widths, plan.links.mask, kept)
       }
     }
 
@@ -76,17 +102,103 @@ pub fn choose(counts: [List<Int>], mask: [List<Mark>]) -> List<List<Mark>> fails
   plan.links.mask
 }
 
-type Plan {
+spec fn are_widths(widths: [List<Int>], mask: [List<Mark>]) -> Bool {
+  same_shape(widths, mask) and every cell: Cell {
+    if is_inside(mask, cell) { count_at(widths, cell) >= 1 }
+  }
+}
+
+// Whether `mask` gives each cell that's hidden in `given` the width that it needs.
+pub spec fn gives_widths(
   counts: [List<Int>],
+  given: [List<Mark>],
+  widths: [List<Int>],
+  mask: [List<Mark>],
+) -> Bool {
+  every cell: Cell {
+    if is_hidden(given, cell.row, cell.column) {
+      has_width(counts, mask, cell, count_at(widths, cell))
+    }
+  }
+}
+
+// Whether a cell would be too narrow if any one or more of those added to `given` were shown again.
+pub spec fn has_no_spare_cell(
+  counts: [List<Int>],
+  given: [List<Mark>],
+  widths: [List<Int>],
+  mask: [List<Mark>],
+) -> Bool {
+  every narrower: List<List<Mark>> {
+    if only_hides_shown_cells(given, narrower)
+        and only_hides_shown_cells(narrower, mask)
+        and gives_widths(counts, given, widths, narrower) {
+      narrower == mask
+    }
+  }
+}
+
+pub spec fn is_first_exposed(counts: [List<Int>], mask: [List<Mark>], cell: Cell) -> Bool {
+  is_hidden(mask, cell.row, cell.column)
+    and not is_in_doubt(counts, widest(mask), cell)
+    and every earlier: Cell {
+      if earlier.comes_before(cell) and is_hidden(mask, earlier.row, earlier.column) {
+        is_in_doubt(counts, widest(mask), earlier)
+      }
+    }
+}
+
+// Whether it's hidden, and would lack its width whatever else was hidden.
+pub spec fn is_too_narrow(
+  counts: [List<Int>],
+  mask: [List<Mark>],
+  widths: [List<Int>],
+  cell: Cell,
+) -> Bool {
+  is_hidden(mask, cell.row, cell.column)
+    and not has_width(counts, widest(mask), cell, count_at(widths, cell))
+}
+
+pub spec fn is_first_too_narrow(
+  counts: [List<Int>],
+  mask: [List<Mark>],
+  widths: [List<Int>],
+  cell: Cell,
+) -> Bool {
+  is_too_narrow(counts, mask, widths, cell) and every earlier: Cell {
+    if earlier.comes_before(cell) { not is_too_narrow(counts, mask, widths, earlier) }
+  }
+}
+
+// Whether some hidden cell needs more than this width, and can't have it.
+pub spec fn is_a_limit(
+  counts: [List<Int>],
+  mask: [List<Mark>],
+  widths: [List<Int>],
+  limit: Int,
+) -> Bool {
+  limit >= 1 and any cell: Cell {
+    is_hidden(mask, cell.row, cell.column)
+      and count_at(widths, cell) > limit
+      and not has_width(counts, widest(mask), cell, limit + 1)
+  }
+}
+
+type Plan {
+  // This is used for one cell after another.
+  spread: Spread,
+  widths: [List<Int>],
   links: Links,
   // Each complementary cell, with the cells whose loops have gone through it. Only those need
   // another look when it's given back.
   dependents: Map<Cell, Set<Cell>>,
-  // The mask that the plan began with, and the latest loop of each of its hidden cells.
+  // The mask that the plan began with, and the cells on the latest loops of each of its hidden
+  // ones.
   given: ProofOnly<List<List<Mark>>>,
-  loops: ProofOnly<SpecMap<Cell, List<Leg>>>,
+  supports: ProofOnly<SpecMap<Cell, List<Cell>>>,
 }
-  claim is_valid(@counts, @given) and only_hides_shown_cells(@given, @links.mask)
+  claim is_valid(@spread.counts, @given) and only_hides_shown_cells(@given, @links.mask)
+  claim are_widths(@widths, @given)
   claim every extra: Cell {
     if @dependents.has(extra) {
       is_inside(@given, extra) and @given[extra.row][extra.column] is :shown
@@ -98,52 +210,78 @@ type Plan {
     }
   }
   claim every cell: Cell {
-    if @loops.has(cell) {
-      is_loop_either_way(@loops[cell], @counts, widest(@given), cell)
+    if @supports.has(cell) {
+      are_enough(@supports[cell], @spread.counts, cell, count_at(@widths, cell))
     }
   }
-  // A cell is a dependent of each complementary cell on its loop.
+  // A cell is a dependent of each complementary cell on its loops.
   claim every cell: Cell {
     every corner: Cell {
-      if @loops.has(cell) and goes_through(@loops[cell], corner) {
+      if @relies_on(cell, corner) {
         is_hidden(@given, corner.row, corner.column) or @is_dependent(cell, corner)
       }
     }
   }
 
-fn Plan.close_loop(edit self, cell: Cell) fails NoLoop {
+// Hides cells until this one has the width or no more would help, and returns the width that the
+// spread has reached.
+fn Plan.close_loops(edit self, cell: Cell, width: Int) -> Int {
   proved require @hides_its_extras() and is_hidden(@given, cell.row, cell.column)
   claim never panics
   claim terminates
-  claim @counts == old @counts and @given == old @given and @hides_its_extras()
-  claim if succeeds { @loops.has(cell) and @keeps_loops_of(old self) }
-  claim if fails NoLoop(stuck) {
-    stuck.cell == cell and not is_in_doubt(@counts, widest(@given), cell)
+  claim @has_inputs_of(old self) and @hides_its_extras() and identical(@supports, old @supports)
+  claim @spread.fits(@links.mask) and result == @spread.gap(cell)
+  claim result >= 0 and has_width(@spread.counts, widest(@given), cell, min(result, width))
+  claim result >= width or not has_width(@spread.counts, widest(@given), cell, result + 1)
+
+  @spread.reset()
+  @spread.widen(@links, cell, width)
+  while @spread.width(cell) < width and cheapest_loop(@spread, @links.mask, cell) is some(found) {
+    invariant @has_inputs_of(old self)
+      and @hides_its_extras()
+      and identical(@supports, old @supports)
+    invariant @spread.fits(@links.mask) and @spread.gap(cell) >= 0
+    decreases width - @spread.gap(cell)
+
+    @hide_loop(found.legs)
+    @spread.move_around(found.legs, found.direction, proof_only(@links.mask), proof_only(cell))
+    @spread.widen(@links, cell, width)
   }
 
-  proof grid.same_widest(@given, @links.mask)
-  found = @links.any_loop(@counts, cell) else cheapest_loop(@counts, @links.mask, cell)
-  legs = found else fail NoLoop { cell }
-  prove is_loop_either_way(legs, @counts, widest(@given), cell)
-  corners = cells_of(legs)
-  for at, corner in corners {
-    invariant @counts == old @counts and @given == old @given and @hides_its_extras()
-    invariant identical(@loops, old @loops)
-    invariant every done in corners[..at] { is_hidden(@links.mask, done.row, done.column) }
-
-    if @links.mask[corner.row][corner.column] is :shown { @add_extra(corner) }
-  }
-
-  @record_loop(cell, legs)
+  @spread.width(cell)
 }
 
-fn Plan.add_extra(edit self, extra: Cell) {
+fn Plan.hide_loop(edit self, legs: [Leg]) {
+  proved require @hides_its_extras() and hides_legs(widest(@links.mask), legs)
+  claim never panics
+  claim @has_inputs_of(old self) and @hides_its_extras() and identical(@supports, old @supports)
+  claim identical(@spread, old @spread)
+  claim only_hides_shown_cells(old @links.mask, @links.mask) and hides_legs(@links.mask, legs)
+
+  for at, leg in legs {
+    invariant @has_inputs_of(old self)
+      and @hides_its_extras()
+      and identical(@supports, old @supports)
+    invariant identical(@spread, old @spread)
+    invariant only_hides_shown_cells(old @links.mask, @links.mask)
+      and hides_legs(@links.mask, legs[..at])
+
+    @hide_if_shown(Cell { row: leg.row, column: leg.entry })
+    @hide_if_shown(Cell { row: leg.row, column: leg.exit })
+  }
+}
+
+fn Plan.hide_if_shown(edit self, extra: Cell) {
   proved require @hides_its_extras()
     and is_inside(@given, extra)
-    and @links.mask[extra.row][extra.column] is :shown
+    and @given[extra.row][extra.column] is not :public
   claim never panics
-  claim @counts == old @counts and @given == old @given and @hides_its_extras()
-  claim identical(@loops, old @loops) and is_remarked(old @links.mask, @links.mask, extra, :hidden)
+  claim @has_inputs_of(old self) and @hides_its_extras() and identical(@supports, old @supports)
+  claim identical(@spread, old @spread)
+  claim only_hides_shown_cells(old @links.mask, @links.mask)
+    and is_hidden(@links.mask, extra.row, extra.column)
+
+  if @links.mask[extra.row][extra.column] is not :shown { return }
 
   @links.hide(extra)
   @dependents[extra] = Set()
@@ -153,67 +291,63 @@ fn Plan.give_back_if_spare(edit self, extra: Cell) {
   proved require @hides_its_extras() and @dependents.has(extra)
   claim never panics
   claim terminates
-  claim @counts == old @counts and @given == old @given and @hides_its_extras()
-  claim @keeps_loops_of(old self)
+  claim @has_inputs_of(old self) and @hides_its_extras() and @keeps_supports_of(old self)
   claim every other: Cell {
     other == extra or @dependents.has(other) == (old @dependents).has(other)
   }
 
-  claim if @dependents.has(extra) { is_needed(@counts, @given, @links.mask, extra) }
+  claim if @dependents.has(extra) { @needs(extra) }
   claim every kept: Cell {
-    if is_needed(@counts, @given, old @links.mask, kept) {
-      is_needed(@counts, @given, @links.mask, kept)
-    }
+    if (old self).needs(kept) { @needs(kept) }
   }
 
   cells = @dependents.get(extra)?.keys() else panic("it's a complementary cell")
   @links.show(extra)
   spec without = @links.mask
   for at, cell in cells {
-    invariant @counts == old @counts and @given == old @given and @links.mask == without
-    invariant @keeps_loops_of(old self)
+    invariant @has_inputs_of(old self) and @links.mask == without and @keeps_supports_of(old self)
     invariant every other: Cell { @dependents.has(other) == (old @dependents).has(other) }
     invariant every other: Cell {
-      if @loops.has(other) and goes_through(@loops[other], extra) { cells[at..].has(other) }
+      if @relies_on(other, extra) { cells[at..].has(other) }
     }
 
-    legs = @links.any_loop(@counts, cell) else {
+    needed = @widths[cell.row][cell.column]
+    @spread.reset()
+    @spread.widen(@links, cell, needed)
+    if @spread.width(cell) < needed {
       @links.hide(extra)
-      proof needed_if_exposed_without(@counts, @given, @links.mask, without, extra, cell)
       prove @links.mask == old @links.mask
       return
     }
 
-    @record_loop(cell, legs)
+    @record_loops(cell)
   }
 
   _ = @dependents.swap_remove(extra)
-  proof still_needed(@counts, @given, old @links.mask, @links.mask)
+  proof still_needed(@spread.counts, @given, @widths, old @links.mask, @links.mask)
 }
 
-fn Plan.record_loop(edit self, cell: Cell, legs: [Leg]) {
+// Notes that the cell depends on the loops that the spread has used.
+fn Plan.record_loops(edit self, cell: Cell) {
   proved require is_hidden(@given, cell.row, cell.column)
-  proved require is_loop_either_way(legs, @counts, widest(@given), cell)
-  proved require every corner: Cell {
-    if goes_through(legs, corner) {
-      is_hidden(@given, corner.row, corner.column) or @dependents.has(corner)
-    }
+  proved require are_enough(@spread.moved, @spread.counts, cell, count_at(@widths, cell))
+  proved require every corner in @spread.moved {
+    is_hidden(@given, corner.row, corner.column) or @dependents.has(corner)
   }
 
   claim never panics
-  claim @counts == old @counts and @given == old @given and @links.mask == old @links.mask
+  claim @has_inputs_of(old self) and @links.mask == old @links.mask
   claim every other: Cell { @dependents.has(other) == (old @dependents).has(other) }
-  claim identical(@loops, (old @loops).with_entry(cell, legs))
+  claim identical(@supports, (old @supports).with_entry(cell, old @spread.moved))
 
-  corners = cells_of(legs)
-  for at, corner in corners {
+  for at, corner in @spread.moved {
     invariant every other: Cell { @dependents.has(other) == (old @dependents).has(other) }
-    invariant every done in corners[..at] {
+    invariant every done in @spread.moved[..at] {
       if @dependents.has(done) { @is_dependent(cell, done) }
     }
 
     if edit @dependents.get(corner) is some(cells) { cells.add(cell) }
   }
 
-  @loops = proof_only(@loops.with_entry(cell, legs))
+  @supports = proof_only(@supports.with_entry(cell, @spread.moved))
 }

@@ -89,17 +89,6 @@ pub spec fn are_movable(
   }
 }
 
-// Whether the legs make a loop of hidden cells that lets `cell` move one way or the other.
-pub spec fn is_loop_either_way(
-  legs: [Leg],
-  counts: [List<Int>],
-  mask: [List<Mark>],
-  cell: Cell,
-) -> Bool {
-  is_loop(legs, cell)
-    and (are_movable(legs, counts, mask, :down) or are_movable(legs, counts, mask, :up))
-}
-
 pub spec fn goes_through(legs: [Leg], cell: Cell) -> Bool {
   any leg in legs {
     leg.row == cell.row and (leg.entry == cell.column or leg.exit == cell.column)
@@ -304,17 +293,6 @@ pub fn Links.show(edit self, cell: Cell) {
   @mask[cell.row][cell.column] = :shown
   @columns_of[cell.row].retain(column => column != cell.column)
   @rows_of[cell.column].retain(row => row != cell.row)
-}
-
-// Returns a loop of hidden cells that lets `cell` move one way or the other, if there is one.
-pub fn Links.any_loop(self, counts: [List<Int>], cell: Cell) -> List<Leg>? {
-  proved require same_shape(counts, @mask) and is_inside(counts, cell)
-  claim never panics
-  claim terminates
-  claim if result is some(legs) { is_loop_either_way(legs, counts, @mask, cell) }
-  claim if result is none { not reader.is_in_doubt(counts, @mask, cell) }
-
-  @find_loop(counts, cell, :down) else @find_loop(counts, cell, :up)
 }
 
 // Returns a shortest loop of hidden cells that lets `cell` move in this direction, if there is one.

@@ -62,27 +62,14 @@ pub spec fn is_safe(counts: [List<Int>], mask: [List<Mark>]) -> Bool {
   }
 }
 
-// Whether it's unsafe to show again any one or more of the cells that were added to `given`.
-pub spec fn has_no_spare_cell(
-  counts: [List<Int>],
-  given: [List<Mark>],
-  mask: [List<Mark>],
-) -> Bool {
-  every narrower: List<List<Mark>> {
-    if only_hides_shown_cells(given, narrower)
-        and only_hides_shown_cells(narrower, mask)
-        and is_safe(counts, narrower) {
-      narrower == mask
-    }
-  }
-}
-
-// Whether a reader who learned one cell could work out another.
-pub spec fn gives_away(counts: [List<Int>], mask: [List<Mark>], learned: Cell, cell: Cell) -> Bool {
-  every other: List<List<Int>> {
-    if is_consistent(other, counts, mask)
-        and count_at(other, learned) == count_at(counts, learned) {
-      count_at(other, cell) == count_at(counts, cell)
+// Whether a reader has to allow two values for the cell that are at least this far apart.
+pub spec fn has_width(counts: [List<Int>], mask: [List<Mark>], cell: Cell, width: Int) -> Bool {
+  opaque
+  any low: List<List<Int>> {
+    any high: List<List<Int>> {
+      is_consistent(low, counts, mask)
+        and is_consistent(high, counts, mask)
+        and count_at(high, cell) - count_at(low, cell) >= width
     }
   }
 }

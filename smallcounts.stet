@@ -5,6 +5,7 @@ pub module
 
 import ./audit
 import ./complement
+import ./goals
 import ./grid { grand_total, is_hidden, is_well_formed, only_hides_shown_cells, same_shape, widest }
 import ./reader { count_at, is_in_doubt, is_inside, is_safe }
 
@@ -85,7 +86,8 @@ export fn protect(
   grid.validate(counts, mask)
 
   required = with_small_counts_hidden(counts, threshold, mask)
-  proposed = complement.choose(counts, required) catch stuck {
+  widths = goals.needed_widths(counts, threshold, 1, mask)
+  proposed = complement.choose(counts, required, widths) catch stuck {
     proof grid.same_widest(mask, required)
     proof reader.no_wider_mask_helps(counts, mask, stuck.cell)
     fail Refusal { cell: stuck.cell, reason: why_exposed(counts, mask, stuck.cell) }

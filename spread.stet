@@ -4,7 +4,7 @@
 import ./audit
 import ./grid { Cell, Mark, is_hidden, is_valid, same_shape }
 import ./links { Direction, Leg, Links, are_movable, cells_of, is_at_limit, is_loop }
-import ./reader { count_at, is_consistent, is_inside }
+import ./reader { count_at, has_width, is_consistent, is_inside }
 
 pub type Spread {
   pub readonly counts: [List<Int>],
@@ -29,8 +29,27 @@ pub spec fn Spread.fits(self, mask: [List<Mark>]) -> Bool {
     and every cell in @moved { is_hidden(mask, cell.row, cell.column) }
 }
 
+pub spec fn Spread.can_move(self, legs: [Leg], mask: [List<Mark>], direction: Direction) -> Bool {
+  if direction is :up {
+    are_movable(legs, @high, mask, :up)
+  } else {
+    are_movable(legs, @low, mask, :down)
+  }
+}
+
 pub spec fn Spread.is_stuck(self, mask: [List<Mark>], cell: Cell) -> Bool {
   is_at_limit(@low, mask, cell, :down) and is_at_limit(@high, mask, cell, :up)
+}
+
+// Whether any mask that hides these cells gives `cell` the width.
+pub spec fn are_enough(cells: [Cell], counts: [List<Int>], cell: Cell, width: Int) -> Bool {
+  opaque
+  every mask: List<List<Mark>> {
+    if same_shape(counts, mask)
+        and (every each in cells { is_hidden(mask, each.row, each.column) }) {
+      has_width(counts, mask, cell, width)
+    }
+  }
 }
 
 pub fn Spread.new(counts: [List<Int>]) -> Spread {
@@ -39,7 +58,15 @@ pub fn Spread.new(counts: [List<Int>]) -> Spread {
   Spread { counts, low: counts, high: counts, moved: [] }
 }
 
+pub spec fn Spread.gap(self, cell: Cell) -> Int { count_at(@high, cell) - count_at(@low, cell) }
+
 pub fn Spread.width(self, cell: Cell) -> Int {
+  proved require is_inside(@counts, cell)
+    and count_at(@low, cell) >= 0
+    and count_at(@high, cell) >= 0
+  claim never panics
+  claim result == @gap(cell)
+
   @high[cell.row][cell.column] - @low[cell.row][cell.column]
 }
 
@@ -62,17 +89,17 @@ pub fn Spread.widen(edit self, links: Links, cell: Cell, width: Int) {
   proved require is_valid(@counts, links.mask) and is_inside(@counts, cell) and @fits(links.mask)
   claim never panics
   claim terminates
-  claim @counts == old @counts and @fits(links.mask) and @width(cell) >= (old self).width(cell)
-  claim @width(cell) >= width or @is_stuck(links.mask, cell)
+  claim @counts == old @counts and @fits(links.mask) and @gap(cell) >= (old self).gap(cell)
+  claim @gap(cell) >= width or @is_stuck(links.mask, cell)
 
   while @width(cell) < width and links.find_loop(@low, cell, :down) is some(legs) {
-    decreases width - @width(cell)
+    decreases width - @gap(cell)
 
     @move_around(legs, :down, proof_only(links.mask), proof_only(cell))
   }
 
   while @width(cell) < width and links.find_loop(@high, cell, :up) is some(legs) {
-    decreases width - @width(cell)
+    decreases width - @gap(cell)
 
     @move_around(legs, :up, proof_only(links.mask), proof_only(cell))
   }
@@ -87,9 +114,9 @@ pub fn Spread.move_around(
   cell: ProofOnly<Cell>,
 ) {
   proved require is_valid(@counts, mask) and @fits(mask) and is_loop(legs, cell)
-  proved require are_movable(legs, if direction is :up { @high } else { @low }, mask, direction)
+  proved require @can_move(legs, mask, direction)
   claim never panics
-  claim @counts == old @counts and @fits(mask) and @width(cell) > (old self).width(cell)
+  claim @counts == old @counts and @fits(mask) and @gap(cell) > (old self).gap(cell)
   claim if direction is :up { @low == old @low }
 
   match direction {

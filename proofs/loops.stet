@@ -1,16 +1,7 @@
-// Why a cell on a loop is in doubt: moving one person around the loop gives another table that a
-// reader has to allow.
+// Why a range has no gaps: moving fewer people around a loop also gives a table that a reader has
+// to allow.
 
 part of audit
-
-pub proof fn loop_leaves_doubt(legs: [Leg], counts: [List<Int>], mask: [List<Mark>], cell: Cell) {
-  require is_valid(counts, mask), is_loop_either_way(legs, counts, mask, cell)
-  claim reader.is_in_doubt(counts, mask, cell)
-
-  amount = if are_movable(legs, counts, mask, :up) { 1 } else { -1 }
-  other = shifted(counts, legs, amount, mask, cell)
-  prove is_consistent(other, counts, mask) and count_at(other, cell) != count_at(counts, cell)
-}
 
 // A loop that can raise its cell by some amount can raise it by any less.
 proof fn smaller_moves_are_possible(

@@ -1,7 +1,7 @@
-// Why a finished plan leaves every hidden cell in doubt.
+// Why a finished plan gives every cell its width, and leaves every hidden cell in doubt.
 //
-// Each cell that was hidden to begin with has a loop. Each complementary cell that's kept would
-// give one of those away, so a reader can't know it either.
+// Each cell that was hidden to begin with has enough loops. Learning a complementary cell that's
+// kept would narrow one of those, so a reader can't know it already.
 
 part of complement
 
@@ -19,113 +19,136 @@ spec fn Plan.hides_its_extras(self) -> Bool {
   }
 }
 
-spec fn Plan.keeps_loops_of(self, before: Plan) -> Bool {
+spec fn Plan.is_for(self, counts: [List<Int>], given: [List<Mark>], widths: [List<Int>]) -> Bool {
+  @spread.counts == counts and @given == given and @widths == widths
+}
+
+spec fn Plan.has_inputs_of(self, before: Plan) -> Bool {
+  @is_for(before.spread.counts, before.given, before.widths)
+}
+
+spec fn Plan.relies_on(self, cell: Cell, corner: Cell) -> Bool {
+  @supports.has(cell) and @supports[cell].has(corner)
+}
+
+spec fn Plan.keeps_supports_of(self, before: Plan) -> Bool {
   every cell: Cell {
-    if before.loops.has(cell) { @loops.has(cell) }
+    if before.supports.has(cell) { @supports.has(cell) }
   }
+}
+
+spec fn Plan.needs(self, extra: Cell) -> Bool {
+  is_needed(@spread.counts, @given, @widths, @links.mask, extra)
 }
 
 spec fn Plan.is_finished(self) -> Bool {
   @hides_its_extras() and every cell: Cell {
-    (if is_hidden(@given, cell.row, cell.column) { @loops.has(cell) })
-      and if @dependents.has(cell) { is_needed(@counts, @given, @links.mask, cell) }
+    (if is_hidden(@given, cell.row, cell.column) { @supports.has(cell) })
+      and if @dependents.has(cell) { @needs(cell) }
   }
 }
 
-// Whether showing this cell would expose one that's hidden in the given mask.
+spec fn hides_legs(mask: [List<Mark>], legs: [Leg]) -> Bool {
+  every leg in legs {
+    is_hidden(mask, leg.row, leg.entry) and is_hidden(mask, leg.row, leg.exit)
+  }
+}
+
+// Whether showing this cell, alone or with others, would leave one of the given mask's too narrow.
 spec fn is_needed(
   counts: [List<Int>],
   given: [List<Mark>],
+  widths: [List<Int>],
   mask: [List<Mark>],
   extra: Cell,
 ) -> Bool {
   opaque
   any cell: Cell {
-    is_hidden(given, cell.row, cell.column) and gives_away(counts, mask, extra, cell)
+    is_hidden(given, cell.row, cell.column)
+      and narrows(counts, mask, extra, cell, count_at(widths, cell))
   }
 }
 
-proof fn needed_if_exposed_without(
+// Whether a reader who learned one cell could narrow another to less than this width.
+spec fn narrows(
   counts: [List<Int>],
-  given: [List<Mark>],
   mask: [List<Mark>],
-  without: [List<Mark>],
-  extra: Cell,
+  learned: Cell,
   cell: Cell,
-) {
-  require is_remarked(without, mask, extra, :hidden), is_hidden(given, cell.row, cell.column)
-  require not is_in_doubt(counts, without, cell)
-  claim is_needed(counts, given, mask, extra)
+  width: Int,
+) -> Bool {
+  every low: List<List<Int>> {
+    every high: List<List<Int>> {
+      if agrees_at(low, counts, mask, learned) and agrees_at(high, counts, mask, learned) {
+        count_at(high, cell) - count_at(low, cell) < width
+      }
+    }
+  }
+}
+
+spec fn agrees_at(
+  other: [List<Int>],
+  counts: [List<Int>],
+  mask: [List<Mark>],
+  learned: Cell,
+) -> Bool {
+  opaque
+  reader.is_consistent(other, counts, mask)
+    and count_at(other, learned) == count_at(counts, learned)
 }
 
 proof fn still_needed(
   counts: [List<Int>],
   given: [List<Mark>],
+  widths: [List<Int>],
   mask: [List<Mark>],
   narrower: [List<Mark>],
 ) {
   require only_hides_shown_cells(narrower, mask)
   claim every extra: Cell {
-    if is_needed(counts, given, mask, extra) { is_needed(counts, given, narrower, extra) }
+    if is_needed(counts, given, widths, mask, extra) {
+      is_needed(counts, given, widths, narrower, extra)
+    }
   }
-}
-
-proof fn planned_cell_is_in_doubt(plan: Plan, cell: Cell) {
-  require plan.hides_its_extras(), plan.loops.has(cell)
-  claim is_in_doubt(plan.counts, plan.links.mask, cell)
-
-  legs = plan.loops[cell]
-  prove every leg in legs {
-    is_hidden(plan.links.mask, leg.row, leg.entry) and is_hidden(plan.links.mask, leg.row, leg.exit)
-  } by {
-    // The plan has a note of both cells of each leg.
-    prove goes_through(legs, Cell { row: leg.row, column: leg.entry })
-    prove goes_through(legs, Cell { row: leg.row, column: leg.exit })
-  }
-
-  audit.loop_leaves_doubt(legs, plan.counts, plan.links.mask, cell)
 }
 
 proof fn finished_plan_is_safe(plan: Plan) {
   require plan.is_finished()
-  claim is_safe(plan.counts, plan.links.mask)
-
-  prove every cell: Cell {
-    if is_hidden(plan.given, cell.row, cell.column) {
-      is_in_doubt(plan.counts, plan.links.mask, cell)
-    }
-  } by {
-    planned_cell_is_in_doubt(plan, cell)
-  }
+  claim gives_widths(plan.spread.counts, plan.given, plan.widths, plan.links.mask)
+  claim is_safe(plan.spread.counts, plan.links.mask)
 }
 
 proof fn finished_plan_has_no_spare_cell(plan: Plan) {
   require plan.is_finished()
-  claim has_no_spare_cell(plan.counts, plan.given, plan.links.mask)
+  claim has_no_spare_cell(plan.spread.counts, plan.given, plan.widths, plan.links.mask)
 
+  counts = plan.spread.counts
   mask = plan.links.mask
   prove every narrower: List<List<Mark>> {
     if only_hides_shown_cells(plan.given, narrower)
         and only_hides_shown_cells(narrower, mask)
-        and is_safe(plan.counts, narrower) {
+        and gives_widths(counts, plan.given, plan.widths, narrower) {
       narrower == mask
     }
   } by {
-    still_needed(plan.counts, plan.given, mask, narrower)
+    still_needed(counts, plan.given, plan.widths, mask, narrower)
     prove every row in 0..mask.size {
       every column in 0..mask[row].size { narrower[row][column] == mask[row][column] }
     } by {
-      needed_cell_is_hidden(plan.counts, plan.given, narrower, Cell { row, column })
+      needed_cell_is_in_doubt(counts, plan.given, plan.widths, narrower, Cell { row, column })
     }
   }
 }
 
-proof fn needed_cell_is_hidden(
+proof fn needed_cell_is_in_doubt(
   counts: [List<Int>],
   given: [List<Mark>],
+  widths: [List<Int>],
   mask: [List<Mark>],
   extra: Cell,
 ) {
-  require only_hides_shown_cells(given, mask), is_safe(counts, mask)
-  claim if is_needed(counts, given, mask, extra) { is_hidden(mask, extra.row, extra.column) }
+  require gives_widths(counts, given, widths, mask)
+  claim if is_needed(counts, given, widths, mask, extra) {
+    is_in_doubt(counts, mask, extra) and is_hidden(mask, extra.row, extra.column)
+  }
 }
