@@ -1,6 +1,7 @@
-// Short ways to write the tables and masks that the tests use.
+// Short ways to write the tables, masks and ranges that the tests use.
 
 import random
+import ./audit { Range }
 import ./grid { Cell, Mark }
 
 pub fn at(row: Size, column: Size) -> Cell { Cell { row, column } }
@@ -19,6 +20,14 @@ fn mark_of(letter: u8) -> Mark {
     '?' => :sensitive
     else => panic("not a mark")
   }
+}
+
+pub fn describe(ranges: [List<Range>]) -> Text {
+  ranges.map(row => row.map(describe_range).join(" ")).join(" / ")
+}
+
+fn describe_range(range: Range) -> Text {
+  if range.low == range.high { "{range.low}" } else { "{range.low}-{range.high}" }
 }
 
 pub data Sample { counts: List<List<Int>>, mask: List<List<Mark>> }

@@ -5,9 +5,9 @@ pub module
 
 import ./audit
 import ./complement
-import ./goals
+import ./goals { goal_of, is_guarded }
 import ./grid { grand_total, is_hidden, is_well_formed, only_hides_shown_cells, same_shape, widest }
-import ./reader { count_at, is_in_doubt, is_inside, is_safe }
+import ./reader { count_at, has_width, is_in_doubt, is_inside, is_safe }
 
 pub type Cell = grid.Cell
 pub type Mark = grid.Mark
@@ -21,6 +21,13 @@ pub type Reason =
   | already_public      // Its count is small, but it's marked as public.
   | needs_public_cell   // It could be protected, but only by hiding a cell that's public.
   | revealed_by_totals  // The totals would give it away even if every cell were hidden.
+
+// `greatest_width` is the most that this table, threshold and mask would be accepted at, or 0 if
+// they never would.
+pub data WidthRefusal { refusal: Refusal, greatest_width: Int }
+
+// The short cells are the guarded ones that are narrower than was asked, in reading order.
+pub data Protection { ranges: List<List<Range>>, short_cells: List<Cell> }
 
 // Hides each nonzero count below the threshold, and enough other cells that every hidden cell has
 // at least two possible values. Returns each cell's range. If it fails, the mask is untouched.
@@ -70,46 +77,111 @@ export fn protect(
     }
   }
 
-  // A refusal names the first small public count, or else the first cell that no mask can protect.
-  claim if fails Refusal { cell, reason } {
-    if reason is :already_public {
-      is_first_small_public(counts, threshold, old mask, cell)
+  claim if fails Refusal(refusal) { refusal.is_right(counts, threshold, old mask) }
+
+  protection = protect_to_width(counts, threshold, 1, edit mask) catch WidthRefusal(refused) {
+    fail refused.refusal
+  }
+
+  protection.ranges
+}
+
+// Does all that `protect` does, and also hides enough cells that each guarded one reaches its goal.
+// A cell is guarded if it's small or sensitive. Its goal is a range of this width, or the widest
+// that the totals allow if that's less.
+export fn protect_to_width(
+  counts: [List<Int>],
+  threshold: Int,
+  width: Int,
+  edit mask: List<List<Mark>>,
+) -> Protection fails InputError | WidthRefusal {
+  claim never panics
+  claim terminates
+  claim if fails { mask == old mask }
+  claim (fails InputError)
+    == not (threshold >= 1
+      and width >= 1
+      and is_well_formed(counts, old mask)
+      and grand_total(counts) <= Int.max_value())
+  claim if fails InputError(fault) {
+    match fault {
+      :threshold_below_one => threshold < 1
+      :width_below_one => width < 1
+      else => grid.has_fault(counts, old mask, fault)
+    }
+  }
+
+  claim if succeeds { protects(counts, threshold, width, old mask, mask) }
+  claim if succeeds { audit.are_exact(result.ranges, counts, mask) }
+
+  // The short cells are just the guarded ones that are narrower than was asked.
+  claim if succeeds {
+    grid.is_in_reading_order(result.short_cells) and every cell: Cell {
+      result.short_cells.has(cell)
+        == (is_guarded(counts, threshold, old mask, cell)
+          and not has_width(counts, mask, cell, width))
+    }
+  }
+
+  // No added cell can be spared, alone or with others.
+  claim if succeeds {
+    every narrower: List<List<Mark>> {
+      if protects(counts, threshold, width, old mask, narrower)
+          and only_hides_shown_cells(narrower, mask) {
+        narrower == mask
+      }
+    }
+  }
+
+  // A table is refused only if no mask could protect it.
+  claim if fails WidthRefusal(_) {
+    every wider: List<List<Mark>> { not protects(counts, threshold, width, old mask, wider) }
+  }
+
+  // The refusals of `protect` come first, and then the first cell whose goal needs a public one.
+  claim if fails WidthRefusal { refusal, greatest_width } {
+    if greatest_width == 0 {
+      refusal.is_right(counts, threshold, old mask)
     } else {
-      (every other: Cell { not is_small_public(counts, threshold, old mask, other) })
-        and is_first_unprotectable(counts, threshold, old mask, cell)
-        and (reason is :needs_public_cell) == is_in_doubt(counts, all_hidden(old mask), cell)
+      refusal.reason is :needs_public_cell
+        and is_first_held_back(counts, threshold, width, old mask, refusal.cell)
+    }
+  }
+
+  // A refused table would be accepted at each width up to the greatest, and at no other.
+  claim if succeeds { is_acceptable(counts, threshold, width, old mask) }
+  claim if fails WidthRefusal { greatest_width, .. } {
+    0 <= greatest_width < width and every other: Int {
+      if other >= 1 {
+        is_acceptable(counts, threshold, other, old mask) == (other <= greatest_width)
+      }
     }
   }
 
   // A threshold that was left at zero by mistake would publish every count.
   if threshold < 1 { fail InputError.threshold_below_one }
+  if width < 1 { fail InputError.width_below_one }
   grid.validate(counts, mask)
 
-  required = with_small_counts_hidden(counts, threshold, mask)
-  widths = goals.needed_widths(counts, threshold, 1, mask)
-  proposed = complement.choose(counts, required, widths) catch stuck {
-    proof grid.same_widest(mask, required)
-    proof reader.no_wider_mask_helps(counts, mask, stuck.cell)
-    fail Refusal { cell: stuck.cell, reason: why_exposed(counts, mask, stuck.cell) }
+  required = with_small_counts_hidden(counts, threshold, mask) catch refusal {
+    fail WidthRefusal { refusal, greatest_width: 0 }
   }
 
-  prove every narrower: List<List<Mark>> {
-    if only_hides_shown_cells(mask, narrower) and hides_small_counts(counts, threshold, narrower) {
-      only_hides_shown_cells(required, narrower)
-    }
-  } by {
-    prove every row in 0..mask.size {
-      every column in 0..mask[row].size {
-        if required[row][column].hides() { narrower[row][column].hides() }
-      }
-    } by {
-      prove has_to_be_hidden(counts, threshold, mask, Cell { row, column })
-    }
+  widths = goals.needed_widths(counts, threshold, width, mask)
+  proposed = complement.choose(counts, required, widths) catch stuck {
+    refusal = Refusal { cell: stuck.cell, reason: why_stuck(counts, mask, stuck.cell) }
+    fail WidthRefusal { refusal, greatest_width: stuck.greatest_width }
   }
 
   ranges = audit.confirm_safe(counts, proposed)
+  short_cells = grid.hidden_cells(required).filter(cell => {
+    range = ranges[cell.row][cell.column]
+    goals.needs_care(counts[cell.row][cell.column], threshold, mask[cell.row][cell.column])
+      and range.high - range.low < width
+  })
+
   mask = proposed
-  ranges
+  Protection { ranges, short_cells }
 }
 
 // For each cell, the least and the most that it could be, for a reader who has the totals and all
@@ -131,6 +203,35 @@ spec fn hides_small_counts(counts: [List<Int>], threshold: Int, mask: [List<Mark
     every column, count in counts[row] {
       if 0 < count < threshold { mask[row][column].hides() }
     }
+  }
+}
+
+// Whether `mask` is the given one with enough more hidden to keep every rule.
+spec fn protects(
+  counts: [List<Int>],
+  threshold: Int,
+  width: Int,
+  given: [List<Mark>],
+  mask: [List<Mark>],
+) -> Bool {
+  only_hides_shown_cells(given, mask)
+    and hides_small_counts(counts, threshold, mask)
+    and is_safe(counts, mask)
+    and every cell: Cell {
+      if is_guarded(counts, threshold, given, cell) {
+        has_width(counts, mask, cell, goal_of(counts, width, cell))
+      }
+    }
+}
+
+// Whether it names the first small public count, or else the first cell that no mask can protect.
+spec fn Refusal.is_right(self, counts: [List<Int>], threshold: Int, mask: [List<Mark>]) -> Bool {
+  if @reason is :already_public {
+    is_first_small_public(counts, threshold, mask, @cell)
+  } else {
+    (every other: Cell { not is_small_public(counts, threshold, mask, other) })
+      and is_first_unprotectable(counts, threshold, mask, @cell)
+      and (@reason is :needs_public_cell) == is_in_doubt(counts, all_hidden(mask), @cell)
   }
 }
 
@@ -186,6 +287,38 @@ spec fn is_first_unprotectable(
   }
 }
 
+// Whether it's guarded, and would miss its goal even with all but the public cells hidden.
+spec fn is_held_back(
+  counts: [List<Int>],
+  threshold: Int,
+  width: Int,
+  mask: [List<Mark>],
+  cell: Cell,
+) -> Bool {
+  is_guarded(counts, threshold, mask, cell)
+    and not has_width(counts, widest(mask), cell, goal_of(counts, width, cell))
+}
+
+spec fn is_first_held_back(
+  counts: [List<Int>],
+  threshold: Int,
+  width: Int,
+  mask: [List<Mark>],
+  cell: Cell,
+) -> Bool {
+  is_held_back(counts, threshold, width, mask, cell) and every earlier: Cell {
+    if earlier.comes_before(cell) { not is_held_back(counts, threshold, width, mask, earlier) }
+  }
+}
+
+spec fn is_acceptable(counts: [List<Int>], threshold: Int, width: Int, mask: [List<Mark>]) -> Bool {
+  every cell: Cell {
+    not is_small_public(counts, threshold, mask, cell)
+      and not is_unprotectable(counts, threshold, mask, cell)
+      and not is_held_back(counts, threshold, width, mask, cell)
+  }
+}
+
 spec fn all_hidden(mask: [List<Mark>]) -> [List<Mark>] {
   mask.map(row => row.map(_ => Mark.hidden))
 }
@@ -233,8 +366,8 @@ fn with_small_counts_hidden(
   marked
 }
 
-// Explains a cell that has no loop, even with every cell hidden that may be.
-fn why_exposed(counts: [List<Int>], mask: [List<Mark>], cell: Cell) -> Reason {
+// Explains a cell that has too few loops, even with every cell hidden that may be.
+fn why_stuck(counts: [List<Int>], mask: [List<Mark>], cell: Cell) -> Reason {
   proved require grid.is_valid(counts, mask) and is_inside(counts, cell)
   claim never panics
   claim result

@@ -1,13 +1,5 @@
 import ./model
-import ./samples { Sample, at, mask_of, small_sample }
-
-fn describe(ranges: [List<Range>]) -> Text {
-  ranges.map(row => row.map(describe_range).join(" ")).join(" / ")
-}
-
-fn describe_range(range: Range) -> Text {
-  if range.low == range.high { "{range.low}" } else { "{range.low}-{range.high}" }
-}
+import ./samples { Sample, at, describe, mask_of, small_sample }
 
 test "subtraction reveals a cell that's hidden alone" {
   expect describe(possible_ranges([[2, 9], [7, 8]], mask_of("x. .."))) == "2 9 / 7 8"
