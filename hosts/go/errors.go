@@ -16,6 +16,7 @@ var (
 	ErrNegativeCount   = errors.New("a count is negative")
 	ErrTotalTooLarge   = errors.New("the table's total doesn't fit in an int64")
 	ErrThreshold       = errors.New("the threshold is below 1")
+	ErrWidth           = errors.New("the width is below 1")
 )
 
 // ErrStopped means that the library couldn't finish the call: a Mark wasn't one of the four,
@@ -32,6 +33,23 @@ type Refusal struct {
 func (r *Refusal) Error() string {
 	return fmt.Sprintf("can't protect row %d, column %d: %v", r.Row, r.Column, r.Reason)
 }
+
+// A WidthRefusal is a Refusal from ProtectToWidth. errors.As finds either type in it.
+type WidthRefusal struct {
+	Refusal
+	// GreatestWidth is the most that this table, threshold and mask would be accepted at, or 0 if
+	// they never would.
+	GreatestWidth int64
+}
+
+func (r *WidthRefusal) Error() string {
+	if r.GreatestWidth == 0 {
+		return r.Refusal.Error()
+	}
+	return fmt.Sprintf("%v (the greatest width is %d)", &r.Refusal, r.GreatestWidth)
+}
+
+func (r *WidthRefusal) Unwrap() error { return &r.Refusal }
 
 // A Reason says why a cell can't be protected.
 type Reason uint8
@@ -61,7 +79,18 @@ func protectError(failure *C.smallcounts_InputErrorOrRefusal) error {
 	if failure.kind == C.smallcounts_InputErrorOrRefusal_InputError {
 		return inputError(member[C.smallcounts_InputError](failure.anon0[:]))
 	}
-	refusal := member[C.smallcounts_Refusal](failure.anon0[:])
+	return copyRefusal(member[C.smallcounts_Refusal](failure.anon0[:]))
+}
+
+func widthError(failure *C.smallcounts_InputErrorOrWidthRefusal) error {
+	if failure.kind == C.smallcounts_InputErrorOrWidthRefusal_InputError {
+		return inputError(member[C.smallcounts_InputError](failure.anon0[:]))
+	}
+	refused := member[C.smallcounts_WidthRefusal](failure.anon0[:])
+	return &WidthRefusal{*copyRefusal(&refused.refusal), int64(refused.greatest_width)}
+}
+
+func copyRefusal(refusal *C.smallcounts_Refusal) *Refusal {
 	return &Refusal{int(refusal.cell.row), int(refusal.cell.column), Reason(refusal.reason)}
 }
 
@@ -78,6 +107,8 @@ func inputError(failure *C.smallcounts_InputError) error {
 		return ErrTotalTooLarge
 	case C.smallcounts_InputError_threshold_below_one:
 		return ErrThreshold
+	case C.smallcounts_InputError_width_below_one:
+		return ErrWidth
 	}
 	panic(fmt.Sprintf("smallcounts: unknown input error %d", failure.kind))
 }

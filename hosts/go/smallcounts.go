@@ -42,6 +42,9 @@ func (m Mark) Hides() bool { return m == Hidden || m == Sensitive }
 // A Range is the least and the most that a cell could be. Both ends are included.
 type Range struct{ Low, High int64 }
 
+// A Cell is a place in a table.
+type Cell struct{ Row, Column int }
+
 // NewMask returns a mask of the table's shape in which every cell is Shown.
 func NewMask(counts [][]int64) [][]Mark {
 	mask := make([][]Mark, len(counts))
@@ -65,11 +68,7 @@ func Protect(counts [][]int64, threshold int64, mask [][]Mark) ([][]Range, error
 	call := beginCall()
 	defer call.end()
 
-	// The library edits its own copy of a list that it's lent, and points newMask at that.
-	masks := call.markLists(mask)
-	call.lent.Pin(first(masks))
-	newMask := C.smallcounts_MarkListList{data: first(masks), size: size(masks)}
-
+	newMask := call.editableMask(mask)
 	var result C.smallcounts_RangeListListOrInputErrorOrRefusal
 	status := C.smallcounts_try_protect(call.heap, call.counts(counts), C.int64_t(threshold),
 		&newMask, &result)
@@ -80,10 +79,42 @@ func Protect(counts [][]int64, threshold int64, mask [][]Mark) ([][]Range, error
 		return nil, protectError(member[C.smallcounts_InputErrorOrRefusal](result.anon0[:]))
 	}
 
-	for i, row := range unsafe.Slice(newMask.data, newMask.size) {
-		copy(mask[i], unsafe.Slice((*Mark)(row.data), row.size))
-	}
+	copyMask(mask, &newMask)
 	return copyRanges(member[C.smallcounts_RangeListList](result.anon0[:])), nil
+}
+
+// ProtectToWidth does all that Protect does, and also widens the range of each guarded cell, which
+// is one that's small or Sensitive. A range's width is High - Low. A guarded cell gets the width
+// that's asked for, or else the most that the totals allow, and is then listed in short, in reading
+// order.
+//
+// After an error the mask is untouched, and the table isn't safe to publish with it. The error is
+// a *WidthRefusal if no mask could protect the table to this width.
+func ProtectToWidth(counts [][]int64, threshold, width int64, mask [][]Mark) (ranges [][]Range, short []Cell, err error) {
+	if rowsOverlap(mask) {
+		return nil, nil, ErrMaskRowsOverlap
+	}
+
+	call := beginCall()
+	defer call.end()
+
+	newMask := call.editableMask(mask)
+	var result C.smallcounts_ProtectionOrInputErrorOrWidthRefusal
+	status := C.smallcounts_try_protect_to_width(call.heap, call.counts(counts), C.int64_t(threshold),
+		C.int64_t(width), &newMask, &result)
+	if status != C.smallcounts_RETURNED {
+		return nil, nil, call.stopped()
+	}
+	if result.kind != C.smallcounts_ProtectionOrInputErrorOrWidthRefusal_ok {
+		return nil, nil, widthError(member[C.smallcounts_InputErrorOrWidthRefusal](result.anon0[:]))
+	}
+
+	copyMask(mask, &newMask)
+	protection := member[C.smallcounts_Protection](result.anon0[:])
+	for _, cell := range unsafe.Slice(protection.short_cells.data, protection.short_cells.size) {
+		short = append(short, Cell{int(cell.row), int(cell.column)})
+	}
+	return copyRanges(&protection.ranges), short, nil
 }
 
 // PossibleRanges returns each cell's range, for a reader who has the totals and all the cells that
@@ -160,6 +191,19 @@ func (c *call) markLists(rows [][]Mark) []C.smallcounts_MarkList {
 		lists[i] = C.smallcounts_MarkList{data: (*C.smallcounts_Mark)(first(row)), size: size(row)}
 	}
 	return lists
+}
+
+// The library edits its own copy of a list that it's lent, and points the result at that.
+func (c *call) editableMask(mask [][]Mark) C.smallcounts_MarkListList {
+	masks := c.markLists(mask)
+	c.lent.Pin(first(masks))
+	return C.smallcounts_MarkListList{data: first(masks), size: size(masks)}
+}
+
+func copyMask(mask [][]Mark, rows *C.smallcounts_MarkListList) {
+	for i, row := range unsafe.Slice(rows.data, rows.size) {
+		copy(mask[i], unsafe.Slice((*Mark)(row.data), row.size))
+	}
 }
 
 func copyRanges(rows *C.smallcounts_RangeListList) [][]Range {
