@@ -1,7 +1,8 @@
 // Publish reads a CSV table of counts from standard input, and prints it with its totals, and with
 // its small counts hidden.
 //
-// The first row and the first column are labels. A count that ends in "!" is already public.
+// The first row and the first column are labels. A count that ends in "!" is already public, and one
+// that ends in "?" is sensitive.
 package main
 
 import (
@@ -27,12 +28,8 @@ type table struct {
 }
 
 func main() {
-	// flag.Int64 would read 010 as 8.
-	threshold := int64(5)
-	flag.Func("threshold", "hide nonzero counts below this `number` (default 5)", func(text string) (err error) {
-		threshold, err = strconv.ParseInt(text, 10, 64)
-		return err
-	})
+	threshold := decimalFlag("threshold", 5, "hide nonzero counts below this `number`")
+	width := decimalFlag("width", 1, "widen each small or sensitive count's range to this `number`")
 	showRanges := flag.Bool("ranges", false, "print each hidden cell's range in place of x")
 	flag.Parse()
 
@@ -43,27 +40,52 @@ func main() {
 		os.Exit(2)
 	}
 
-	if err := publish(os.Stdin, os.Stdout, threshold, *showRanges); err != nil {
+	if err := publish(os.Stdin, os.Stdout, os.Stderr, *threshold, *width, *showRanges); err != nil {
 		fmt.Fprintln(os.Stderr, "publish:", err)
 		os.Exit(1)
 	}
 }
 
-func publish(input io.Reader, output io.Writer, threshold int64, showRanges bool) error {
+// decimalFlag stands in for flag.Int64, which would read 010 as 8.
+func decimalFlag(name string, value int64, usage string) *int64 {
+	flag.Func(name, fmt.Sprintf("%s (default %d)", usage, value), func(text string) (err error) {
+		value, err = strconv.ParseInt(text, 10, 64)
+		return err
+	})
+	return &value
+}
+
+func publish(input io.Reader, output, warnings io.Writer, threshold, width int64, showRanges bool) error {
 	t, err := readTable(input)
 	if err != nil {
 		return err
 	}
 
-	ranges, err := smallcounts.Protect(t.counts, threshold, t.mask)
-	var refusal *smallcounts.Refusal
+	ranges, short, err := smallcounts.ProtectToWidth(t.counts, threshold, width, t.mask)
+	var refusal *smallcounts.WidthRefusal
 	if errors.As(err, &refusal) {
-		return fmt.Errorf("can't protect %s: %v", t.cellName(refusal.Row, refusal.Column), refusal.Reason)
+		return t.explain(refusal)
 	}
 	if err != nil {
 		return err
 	}
-	return csv.NewWriter(output).WriteAll(t.published(ranges, showRanges))
+	if err := csv.NewWriter(output).WriteAll(t.published(ranges, showRanges)); err != nil {
+		return err
+	}
+
+	for _, cell := range short {
+		name := lineBreak.ReplaceAllString(t.cellName(cell.Row, cell.Column), " ")
+		fmt.Fprintf(warnings, "publish: the totals keep %s narrower than was asked\n", name)
+	}
+	return nil
+}
+
+func (t *table) explain(refusal *smallcounts.WidthRefusal) error {
+	message := fmt.Sprintf("can't protect %s: %v", t.cellName(refusal.Row, refusal.Column), refusal.Reason)
+	if refusal.GreatestWidth > 0 {
+		message += fmt.Sprintf(" (the greatest width is %d)", refusal.GreatestWidth)
+	}
+	return errors.New(message)
 }
 
 func readTable(input io.Reader) (*table, error) {
@@ -85,10 +107,8 @@ func readTable(input io.Reader) (*table, error) {
 		t.rowLabels = append(t.rowLabels, record[0])
 		counts, marks := make([]int64, len(record)-1), make([]smallcounts.Mark, len(record)-1)
 		for j, field := range record[1:] {
-			digits, isPublic := strings.CutSuffix(strings.TrimSpace(field), "!")
-			if isPublic {
-				marks[j] = smallcounts.Public
-			}
+			var digits string
+			digits, marks[j] = cutMark(strings.TrimSpace(field))
 			if counts[j], err = strconv.ParseInt(digits, 10, 64); err != nil {
 				return nil, fmt.Errorf("%s isn't a count", t.cellName(i, j))
 			}
@@ -101,14 +121,24 @@ func readTable(input io.Reader) (*table, error) {
 	return t, nil
 }
 
-const lineBreaks = "\n\v\f\r\u0085\u2028\u2029"
+func cutMark(field string) (string, smallcounts.Mark) {
+	if digits, found := strings.CutSuffix(field, "!"); found {
+		return digits, smallcounts.Public
+	}
+	if digits, found := strings.CutSuffix(field, "?"); found {
+		return digits, smallcounts.Sensitive
+	}
+	return field, smallcounts.Shown
+}
+
+var lineBreak = regexp.MustCompile("[\n\v\f\r\u0085\u2028\u2029]")
 
 var totalLabel = regexp.MustCompile(`(?i)^\s*(grand )?totals?\s*$`)
 
 func (t *table) checkLabels() error {
 	for i, label := range slices.Concat(t.header, t.rowLabels) {
 		// The rows between two stray quotes become one label, which would be printed in full.
-		if strings.ContainsAny(label, lineBreaks) && strings.Contains(label, ",") {
+		if lineBreak.MatchString(label) && strings.Contains(label, ",") {
 			return errors.New("a label has a line break and a comma, so look for a stray quote")
 		}
 		// A loop through the file's own totals would hide nothing, since ours give those away.
@@ -131,7 +161,7 @@ func (t *table) published(ranges [][]smallcounts.Range, showRanges bool) [][]str
 		for j, count := range row {
 			columnTotals[j] += count
 			switch {
-			case t.mask[i][j] != smallcounts.Hidden:
+			case !t.mask[i][j].Hides():
 				record = append(record, fmt.Sprint(count))
 			case showRanges:
 				record = append(record, fmt.Sprintf("%d..%d", ranges[i][j].Low, ranges[i][j].High))

@@ -2,6 +2,7 @@ package main
 
 import (
 	_ "embed"
+	"io"
 	"os"
 	"os/exec"
 	"strings"
@@ -21,7 +22,7 @@ Elk Flat,28,115,46,9,198
 total,6176,17647,3926,493,28242
 `
 	var output strings.Builder
-	err := publish(strings.NewReader(counties), &output, 5, false)
+	err := publish(strings.NewReader(counties), &output, io.Discard, 5, 1, false)
 	if err != nil || output.String() != want {
 		t.Errorf("got %v and\n%s", err, &output)
 	}
@@ -30,7 +31,7 @@ total,6176,17647,3926,493,28242
 func TestPrintsRanges(t *testing.T) {
 	const want = "\nCedar,96..98,301,88,1..3,488\nDunes,0..2,41,17,0..2,60\n"
 	var output strings.Builder
-	err := publish(strings.NewReader(counties), &output, 5, true)
+	err := publish(strings.NewReader(counties), &output, io.Discard, 5, 1, true)
 	if err != nil || !strings.Contains(output.String(), want) {
 		t.Errorf("got %v and\n%s", err, &output)
 	}
@@ -69,7 +70,7 @@ func TestTotalsAreNotTakenForCounts(t *testing.T) {
 func expectRefused(t *testing.T, input, want string) {
 	t.Helper()
 	var output strings.Builder
-	err := publish(strings.NewReader(input), &output, 5, false)
+	err := publish(strings.NewReader(input), &output, io.Discard, 5, 1, false)
 	if err == nil || err.Error() != want || output.Len() > 0 {
 		t.Errorf("%q: got %v and %q, want %s", input, err, &output, want)
 	}
@@ -87,14 +88,21 @@ func TestTheThresholdIsNotLowered(t *testing.T) {
 // runCommand runs main on the sample, in a process of its own.
 func runCommand(t *testing.T, args ...string) (output string, exitCode int) {
 	t.Helper()
+	output, _, exitCode = runOn(t, counties, args...)
+	return output, exitCode
+}
+
+func runOn(t *testing.T, input string, args ...string) (output, messages string, exitCode int) {
+	t.Helper()
+	var stderr strings.Builder
 	command := exec.Command(os.Args[0], args...)
 	command.Env = append(os.Environ(), "RUN_AS_PUBLISH=1")
-	command.Stdin = strings.NewReader(counties)
+	command.Stdin, command.Stderr = strings.NewReader(input), &stderr
 	bytes, err := command.Output()
 	if command.ProcessState == nil {
 		t.Fatal(err)
 	}
-	return string(bytes), command.ProcessState.ExitCode()
+	return string(bytes), stderr.String(), command.ProcessState.ExitCode()
 }
 
 func TestMain(m *testing.M) {
