@@ -1,6 +1,6 @@
 // A slow, plain reader, who tries every way to fill in the hidden cells. It knows nothing of loops.
 
-import ./grid { Mark }
+import ./grid { Cell, Mark }
 
 // For each cell, every value that's consistent with what's published, in ascending order.
 pub fn possible_values(counts: [List<Int>], mask: [List<Mark>]) -> List<List<List<Int>>> {
@@ -63,4 +63,24 @@ pub fn wider_masks(mask: [List<Mark>]) -> List<List<List<Mark>>> {
   }
 
   masks
+}
+
+// Each cell's highest value less its lowest.
+pub fn widths(counts: [List<Int>], mask: [List<Mark>]) -> List<List<Int>> {
+  possible_values(counts, mask).map(row => row.map(values => values[values.size - 1] - values[0]))
+}
+
+// In reading order.
+pub fn guarded_cells(counts: [List<Int>], threshold: Int, mask: [List<Mark>]) -> List<Cell> {
+  var cells = List<Cell>()
+  for row, marks in mask {
+    for column, mark in marks {
+      count = counts[row][column]
+      if mark is :sensitive or (count != 0 and count < threshold) {
+        cells.push(Cell { row, column })
+      }
+    }
+  }
+
+  cells
 }

@@ -1,8 +1,13 @@
-// Protecting a table to a width, on tables worked by hand. The threshold is 5.
+// Protecting a table to a width, first on tables worked by hand with a threshold of 5, and then
+// against the slow model.
 
-import ./grid { Cell, InputError, Mark }
-import ./samples { at, describe, mask_of }
-import ./smallcounts { Range, Reason, WidthRefusal, possible_ranges, protect_to_width }
+import random
+import ./grid { Cell, InputError, Mark, hidden_cells }
+import ./model
+import ./samples { Sample, at, describe, draw_sample, mask_of, small_sample }
+import ./smallcounts {
+  Range, Reason, Refusal, WidthRefusal, possible_ranges, protect, protect_to_width,
+}
 
 data Answer { mask: List<List<Mark>>, ranges: List<List<Range>>, short_cells: List<Cell> }
 
@@ -103,4 +108,99 @@ test "huge counts and widths take no more loops than small ones" {
 
 test "an empty table suits any width" {
   expect accepted([], "", 7) == Answer { mask: [], ranges: [], short_cells: [] }
+}
+
+test "a reader who tries every table agrees with each answer at a width" (seed: u64) {
+  Sample { counts, mask } = small_sample(seed, each("..........x?", "......?P"))
+  width = 2 + Int(seed % 5)
+  var after = copy mask
+  protection = protect_to_width(counts, 2, width, edit after) catch WidthRefusal(refusal) {
+    expect after == mask
+    expect model_refusal(counts, width, mask) == refusal
+    return
+  }
+
+  expect model_refusal(counts, width, mask) is none
+  expect model_protects(counts, width, after, hidden_cells(after))
+  expect protection.ranges == possible_ranges(counts, after)
+
+  widths = model.widths(counts, after)
+  guarded = model.guarded_cells(counts, 2, mask)
+  expect protection.short_cells == guarded.filter(cell => widths[cell.row][cell.column] < width)
+
+  for row, marks in mask {
+    for column, mark in marks {
+      if after[row][column] == mark { continue }
+      expect mark is :shown and after[row][column] is :hidden
+
+      var narrower = copy after
+      narrower[row][column] = :shown
+      expect not model_protects(counts, width, narrower, guarded + hidden_cells(mask))
+    }
+  }
+}
+
+test "protecting the result again, at the same width or less, changes nothing" (seed: u64) {
+  var rng = random.new(seed)
+  Sample { counts, mask } = draw_sample(edit rng, 6, 5, 40, "..........x?")
+  var once = copy mask
+  protection = protect_to_width(counts, 5, 60, edit once) catch WidthRefusal(_) { return }
+
+  var twice = copy once
+  expect protect_to_width(counts, 5, each(1, 25, 60), edit twice).ranges == protection.ranges
+  expect twice == once
+}
+
+test "a refused table is accepted at the greatest width, and not one above it" {
+  var rng = random.new(1), refusals = 0
+  for _ in 0..500 {
+    Sample { counts, mask } = draw_sample(edit rng, 5, 4, 40, "..........x?PP")
+    greatest = greatest_width(counts, Int.max_value(), mask) else continue
+    expect greatest_width(counts, greatest + 1, mask) == greatest
+    if greatest == 0 { continue }
+
+    expect greatest_width(counts, greatest, mask) is none
+    refusals += 1
+  }
+
+  expect refusals > 100
+}
+
+// None if the table is accepted.
+fn greatest_width(counts: [List<Int>], width: Int, take mask: List<List<Mark>>) -> Int? {
+  _ = protect_to_width(counts, 5, width, edit mask) catch WidthRefusal(refusal) {
+    return refusal.greatest_width
+  }
+
+  none
+}
+
+// The rest is NOTES.md's rules for a threshold of 2, in terms of the slow model.
+
+fn cells_under_goal(counts: [List<Int>], width: Int, mask: [List<Mark>]) -> List<Cell> {
+  widths = model.widths(counts, mask)
+  most = model.widths(counts, mask.map(row => row.map(_ => Mark.hidden)))
+  model.guarded_cells(counts, 2, mask).filter(cell => {
+    widths[cell.row][cell.column] < min(width, most[cell.row][cell.column])
+  })
+}
+
+// Whether the guarded cells reach their goals, and these cells have two values.
+fn model_protects(counts: [List<Int>], width: Int, mask: [List<Mark>], cells: [Cell]) -> Bool {
+  widths = model.widths(counts, mask)
+  cells.all(cell => widths[cell.row][cell.column] > 0)
+    and cells_under_goal(counts, width, mask).is_empty()
+}
+
+fn model_refusal(counts: [List<Int>], width: Int, take mask: List<List<Mark>>) -> WidthRefusal? {
+  _ = protect(counts, 2, edit mask) catch Refusal(refusal) {
+    return WidthRefusal { refusal, greatest_width: 0 }
+  }
+
+  widest = mask.map(row => row.map(mark => if mark is :shown { Mark.hidden } else { mark }))
+  cell = try cells_under_goal(counts, width, widest).first()
+  var greatest = width - 1
+  while not cells_under_goal(counts, greatest, widest).is_empty() { greatest -= 1 }
+
+  WidthRefusal { refusal: Refusal { cell, reason: :needs_public_cell }, greatest_width: greatest }
 }
