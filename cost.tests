@@ -5,7 +5,7 @@ import random
 import ./grid { Cell, Mark }
 import ./model
 import ./samples { Sample, at, draw_sample, mask_of }
-import ./smallcounts { Refusal, protect }
+import ./smallcounts { Refusal, WidthRefusal, possible_ranges, protect, protect_to_width }
 
 test "of two cells that can't both be spared, the dearer is given back" {
   // The loops hide the 5, 33, 38 and 14. Then either the 33 or the 14 can be shown again.
@@ -33,6 +33,55 @@ test "over many tables, the masks hide few more people than the cheapest possibl
 
   // The spec sets no figure. The rule comes to 3.4% more on these tables.
   expect least <= chosen and chosen * 100 <= least * 104
+}
+
+test "at greater widths too, the masks hide few more people than the cheapest possible" {
+  // The spec sets no figures, so these are what was measured, rounded up.
+  (width, overall_percent, worst_percent) = each((10, 104, 167), (50, 105, 167), (100, 103, 186))
+  var rng = random.new(1), chosen = 0, least = 0
+  for _ in 0..200 {
+    Sample { counts, mask } = draw_sample(edit rng, 3, 4, 99, "............??xP")
+    var after = copy mask
+    _ = protect_to_width(counts, 10, width, edit after) catch WidthRefusal(_) { continue }
+    people = added_people(counts, mask, after)
+    fewest = least_people_at(counts, width, mask) else panic("the library found a mask")
+    expect fewest <= people and people * 100 <= fewest * worst_percent
+    chosen += people
+    least += fewest
+  }
+
+  expect chosen * 100 <= least * overall_percent
+}
+
+// The fewest people that any mask adds, if it's to reach every goal with a threshold of 10.
+fn least_people_at(counts: [List<Int>], width: Int, mask: [List<Mark>]) -> Int? {
+  guarded = model.guarded_cells(counts, 10, mask)
+  var required = copy mask
+  for cell in guarded { required[cell.row][cell.column] = :hidden }
+
+  most = audited_widths(counts, mask.map(row => row.map(_ => Mark.hidden)))
+  for wider in model.wider_masks(required).sorted_by(wider => added_people(counts, mask, wider)) {
+    widths = audited_widths(counts, wider)
+    if grid.hidden_cells(wider).all(cell => widths[cell.row][cell.column] > 0)
+        and guarded.all(
+          cell => widths[cell.row][cell.column] >= min(width, most[cell.row][cell.column])
+        ) {
+      return added_people(counts, mask, wider)
+    }
+  }
+
+  none
+}
+
+fn audited_widths(counts: [List<Int>], mask: [List<Mark>]) -> List<List<Int>> {
+  possible_ranges(counts, mask).map(row => row.map(range => range.high - range.low))
+}
+
+// The people in the newly hidden cells, apart from the counts below 10.
+fn added_people(counts: [List<Int>], before: [List<Mark>], after: [List<Mark>]) -> Int {
+  grid.hidden_cells(after)
+    .filter(cell => before[cell.row][cell.column] is :shown and counts[cell.row][cell.column] >= 10)
+    .sum(cell => counts[cell.row][cell.column])
 }
 
 // The cells that are hidden once the office's own are protected, or none if that's refused.

@@ -4,6 +4,7 @@ import (
 	"errors"
 	"math"
 	"testing"
+	"time"
 )
 
 func TestProtectToWidth(t *testing.T) {
@@ -64,4 +65,99 @@ func TestAWidthRefusalIsARefusalWithTheGreatestWidth(t *testing.T) {
 	var found *Refusal
 	expectEqual(t, errors.As(&WidthRefusal{refusal, 6}, &found), true)
 	expectEqual(t, found, &refusal)
+}
+
+// goalsOf gives each small count's goal for a threshold of 10. With every cell hidden, a cell can
+// move by the least of its row, its column, the other rows and the other columns.
+func goalsOf(counts [][]int64, width int64) map[Cell]int64 {
+	rows, columns, total := make([]int64, len(counts)), make([]int64, len(counts[0])), int64(0)
+	for i, row := range counts {
+		for j, count := range row {
+			rows[i], columns[j], total = rows[i]+count, columns[j]+count, total+count
+		}
+	}
+	goals := map[Cell]int64{}
+	for i, row := range counts {
+		for j, count := range row {
+			if 0 < count && count < 10 {
+				goals[Cell{i, j}] = min(width, rows[i], columns[j], total-rows[i], total-columns[j])
+			}
+		}
+	}
+	return goals
+}
+
+func missesAGoal(counts [][]int64, mask [][]Mark, goals map[Cell]int64) bool {
+	r := newReader(counts, mask)
+	for cell, goal := range goals {
+		if mask[cell.Row][cell.Column] != Hidden {
+			return true
+		}
+		if span := r.rangeOf(cell.Row, cell.Column); span.High-span.Low < goal {
+			return true
+		}
+	}
+	return false
+}
+
+// widenAndAudit protects a table with a threshold of 10, within ten seconds.
+func widenAndAudit(t *testing.T, counts [][]int64, width int64, mask [][]Mark) {
+	t.Helper()
+	start := time.Now()
+	ranges, _, err := ProtectToWidth(counts, 10, width, mask)
+	if elapsed := time.Since(start); err != nil || elapsed > 10*time.Second {
+		t.Fatalf("%d by %d: got %v after %v", len(counts), len(counts[0]), err, elapsed)
+	}
+	expectEqual(t, ranges, readRanges(counts, mask))
+	expectEqual(t, revealsACell(counts, mask), false)
+	expectEqual(t, missesAGoal(counts, mask, goalsOf(counts, width)), false)
+}
+
+func TestAStateAndANationReachAWidthOfTen(t *testing.T) {
+	for _, counts := range [][][]int64{inventTable(254, 101), inventTable(3144, 18)} {
+		widenAndAudit(t, counts, 10, NewMask(counts))
+	}
+}
+
+func TestHugeWidthsAndCountsLeaveASmallTableFast(t *testing.T) {
+	counts := inventTable(20, 18)
+	for _, row := range counts {
+		for j, count := range row {
+			if count >= 10 {
+				row[j] = count*1e11 + int64(j)
+			}
+		}
+	}
+	for _, width := range []int64{1e13, 1e14, math.MaxInt64} {
+		widenAndAudit(t, counts, width, NewMask(counts))
+	}
+}
+
+func TestNoCellOfAWidenedStateIsSpare(t *testing.T) {
+	const width = 100
+	counts, before := awkwardTable(254, 101)
+	_, mask := awkwardTable(254, 101)
+	widenAndAudit(t, counts, width, mask)
+
+	goals := goalsOf(counts, width)
+	for i, row := range before {
+		for j, mark := range row {
+			if mark == Hidden {
+				goals[Cell{i, j}] = 1
+			}
+		}
+	}
+
+	for i, row := range mask {
+		for j, mark := range row {
+			if _, hasGoal := goals[Cell{i, j}]; hasGoal || mark == before[i][j] {
+				continue
+			}
+			row[j] = Shown
+			if !missesAGoal(counts, mask, goals) {
+				t.Fatalf("row %d, column %d didn't have to be hidden", i, j)
+			}
+			row[j] = Hidden
+		}
+	}
 }
