@@ -21,6 +21,18 @@ pub spec fn Range.is_exact(self, counts: [List<Int>], mask: [List<Mark>], cell: 
     }
 }
 
+pub proof fn width_of_range(
+  range: Range,
+  counts: [List<Int>],
+  mask: [List<Mark>],
+  cell: Cell,
+  width: Int,
+) {
+  require range.is_exact(counts, mask, cell)
+  claim reader.has_width(counts, mask, cell, width) == (width <= range.high - range.low)
+  claim 0 <= range.low <= range.high
+}
+
 pub spec fn are_exact(all: [List<Range>], counts: [List<Int>], mask: [List<Mark>]) -> Bool {
   same_shape(all, counts) and every cell: Cell {
     if is_inside(all, cell) { all[cell.row][cell.column].is_exact(counts, mask, cell) }
@@ -182,12 +194,16 @@ pub fn move_around(
   claim never panics
   claim is_consistent(guess, old guess, mask)
   claim direction.is_past(count_at(guess, cell), count_at(old guess, cell))
-  claim every other: Cell {
-    count_at(guess, other) == count_at(old guess, other) or goes_through(legs, other)
-  }
+  claim differs_only_on(guess, old guess, legs)
 
   amount = direction.sign * capacity(guess, legs, direction, mask)
   shift(edit guess, legs, amount, mask, cell)
+}
+
+pub spec fn differs_only_on(after: [List<Int>], before: [List<Int>], legs: [Leg]) -> Bool {
+  every cell: Cell {
+    count_at(after, cell) == count_at(before, cell) or goes_through(legs, cell)
+  }
 }
 
 // How far a loop can move before one of its cells is empty.
@@ -227,8 +243,10 @@ fn shift(
   claim never panics
   claim is_consistent(guess, old guess, mask)
   claim count_at(guess, cell) == count_at(old guess, cell) + amount
+  claim differs_only_on(guess, old guess, legs)
 
   for at, leg in legs {
+    invariant differs_only_on(guess, old guess, legs)
     invariant reader.fits_rows(guess, old guess, mask)
     invariant every later in at..legs.size {
       guess[legs[later].row] == (old guess)[legs[later].row]
@@ -259,6 +277,12 @@ fn move_along(
   claim guess.size == (old guess).size
     and every row in 0..guess.size { row == leg.row or guess[row] == (old guess)[row] }
   claim count_in(guess, leg.row, leg.exit) == count_in(old guess, leg.row, leg.exit) + amount
+  claim every column: Int {
+    column == leg.entry
+      or column == leg.exit
+      or count_in(guess, leg.row, column) == count_in(old guess, leg.row, column)
+  }
+
   claim reader.fits_rows(guess, old guess, mask)
   claim every column in 0..width_of(guess) {
     column_total(guess, column)

@@ -30,19 +30,7 @@ pub fn choose(counts: [List<Int>], mask: [List<Mark>], widths: [List<Int>]) -> L
   }
 
   claim if succeeds { has_no_spare_cell(counts, mask, widths, result) }
-  claim if fails TooNarrow { cell, greatest_width } {
-    if greatest_width == 0 {
-      is_first_exposed(counts, mask, cell)
-    } else {
-      is_first_too_narrow(counts, mask, widths, cell)
-        and is_a_limit(counts, mask, widths, greatest_width)
-        and every other: Cell {
-          if is_hidden(mask, other.row, other.column) {
-            has_width(counts, widest(mask), other, min(greatest_width, count_at(widths, other)))
-          }
-        }
-    }
-  }
+  claim if fails TooNarrow(stuck) { stuck.is_right(counts, mask, widths) }
 
   var plan = Plan {
     spread: Spread.new(counts),
@@ -78,7 +66,10 @@ pub fn choose(counts: [List<Int>], mask: [List<Mark>], widths: [List<Int>]) -> L
       greatest_width = reached
     }
 
-    if stuck is none { plan.record_loops(cell) }
+    if stuck is none {
+      proof spread.moved_cells_are_enough(plan.spread, plan.links.mask, cell, needed)
+      plan.record_loops(cell)
+    }
   }
 
   if stuck is some(cell) { fail TooNarrow { cell, greatest_width } }
@@ -138,6 +129,20 @@ pub spec fn has_no_spare_cell(
   }
 }
 
+pub spec fn TooNarrow.is_right(
+  self,
+  counts: [List<Int>],
+  mask: [List<Mark>],
+  widths: [List<Int>],
+) -> Bool {
+  if @greatest_width == 0 {
+    is_first_exposed(counts, mask, @cell)
+  } else {
+    is_first_too_narrow(counts, mask, widths, @cell)
+      and is_greatest_width(counts, mask, widths, @greatest_width)
+  }
+}
+
 pub spec fn is_first_exposed(counts: [List<Int>], mask: [List<Mark>], cell: Cell) -> Bool {
   is_hidden(mask, cell.row, cell.column)
     and not is_in_doubt(counts, widest(mask), cell)
@@ -149,7 +154,7 @@ pub spec fn is_first_exposed(counts: [List<Int>], mask: [List<Mark>], cell: Cell
 }
 
 // Whether it's hidden, and would lack its width whatever else was hidden.
-pub spec fn is_too_narrow(
+spec fn is_too_narrow(
   counts: [List<Int>],
   mask: [List<Mark>],
   widths: [List<Int>],
@@ -170,8 +175,21 @@ pub spec fn is_first_too_narrow(
   }
 }
 
+pub spec fn is_greatest_width(
+  counts: [List<Int>],
+  mask: [List<Mark>],
+  widths: [List<Int>],
+  width: Int,
+) -> Bool {
+  is_a_limit(counts, mask, widths, width) and every cell: Cell {
+    if is_hidden(mask, cell.row, cell.column) {
+      has_width(counts, widest(mask), cell, min(width, count_at(widths, cell)))
+    }
+  }
+}
+
 // Whether some hidden cell needs more than this width, and can't have it.
-pub spec fn is_a_limit(
+spec fn is_a_limit(
   counts: [List<Int>],
   mask: [List<Mark>],
   widths: [List<Int>],
@@ -231,8 +249,9 @@ fn Plan.close_loops(edit self, cell: Cell, width: Int) -> Int {
   claim terminates
   claim @has_inputs_of(old self) and @hides_its_extras() and identical(@supports, old @supports)
   claim @spread.fits(@links.mask) and result == @spread.gap(cell)
-  claim result >= 0 and has_width(@spread.counts, widest(@given), cell, min(result, width))
+  claim result >= 0 and has_width(@spread.counts, widest(@given), cell, result)
   claim result >= width or not has_width(@spread.counts, widest(@given), cell, result + 1)
+  claim result >= min(width, 1) or not is_in_doubt(@spread.counts, widest(@given), cell)
 
   @spread.reset()
   @spread.widen(@links, cell, width)
@@ -243,11 +262,18 @@ fn Plan.close_loops(edit self, cell: Cell, width: Int) -> Int {
     invariant @spread.fits(@links.mask) and @spread.gap(cell) >= 0
     decreases width - @spread.gap(cell)
 
+    spec before = @links.mask
     @hide_loop(found.legs)
+    proof spread.still_fits(@spread, before, @links.mask)
     @spread.move_around(found.legs, found.direction, proof_only(@links.mask), proof_only(cell))
     @spread.widen(@links, cell, width)
   }
 
+  proof grid.same_widest(@given, @links.mask)
+  proof spread.still_fits(@spread, @links.mask, widest(@given))
+  proof spread.gap_is_reached(@spread, widest(@given), cell, @spread.gap(cell))
+  proof spread.stuck_gap_is_all(@spread, widest(@given), cell, @spread.gap(cell) + 1)
+  proof spread.no_gap_is_no_doubt(@spread, widest(@given), cell)
   @spread.width(cell)
 }
 
@@ -316,10 +342,15 @@ fn Plan.give_back_if_spare(edit self, extra: Cell) {
     @spread.widen(@links, cell, needed)
     if @spread.width(cell) < needed {
       @links.hide(extra)
+      proof spread.stuck_gap_is_all(@spread, without, cell, needed)
+      proof needed_if_narrow_without(
+        @spread.counts, @given, @widths, @links.mask, without, extra, cell,
+      )
       prove @links.mask == old @links.mask
       return
     }
 
+    proof spread.moved_cells_are_enough(@spread, without, cell, needed)
     @record_loops(cell)
   }
 

@@ -74,27 +74,60 @@ pub spec fn has_width(counts: [List<Int>], mask: [List<Mark>], cell: Cell, width
   }
 }
 
+pub spec fn hides_as_much(wider: [List<Mark>], mask: [List<Mark>]) -> Bool {
+  same_shape(mask, wider) and every row in 0..mask.size {
+    every column, mark in mask[row] {
+      if mark.hides() { wider[row][column].hides() }
+    }
+  }
+}
+
 pub proof fn hiding_more_keeps_doubt(
   counts: [List<Int>],
   mask: [List<Mark>],
   wider: [List<Mark>],
   cell: Cell,
 ) {
-  require same_shape(mask, wider)
-  require every row in 0..mask.size {
-    every column, mark in mask[row] {
-      if mark.hides() { wider[row][column].hides() }
-    }
-  }
-
+  require hides_as_much(wider, mask)
   claim if is_in_doubt(counts, mask, cell) { is_in_doubt(counts, wider, cell) }
 }
 
-pub proof fn no_wider_mask_helps(counts: [List<Int>], mask: [List<Mark>], cell: Cell) {
-  require not is_in_doubt(counts, widest(mask), cell)
-  claim every wider: List<List<Mark>> {
-    if only_hides_shown_cells(mask, wider) { not is_in_doubt(counts, wider, cell) }
-  } by {
-    hiding_more_keeps_doubt(counts, wider, widest(mask), cell)
+pub proof fn hiding_more_keeps_width(
+  counts: [List<Int>],
+  mask: [List<Mark>],
+  wider: [List<Mark>],
+  cell: Cell,
+  width: Int,
+) {
+  require hides_as_much(wider, mask)
+  claim if has_width(counts, mask, cell, width) { has_width(counts, wider, cell, width) }
+
+  prove every other: List<List<Int>> {
+    if is_consistent(other, counts, mask) { is_consistent(other, counts, wider) }
   }
+}
+
+pub proof fn less_width_is_there_too(
+  counts: [List<Int>],
+  mask: [List<Mark>],
+  cell: Cell,
+  width: Int,
+  less: Int,
+) {
+  about has_width(counts, mask, cell, width), has_width(counts, mask, cell, less)
+  claim if less <= width and has_width(counts, mask, cell, width) {
+    has_width(counts, mask, cell, less)
+  }
+}
+
+pub proof fn width_leaves_doubt(counts: [List<Int>], mask: [List<Mark>], cell: Cell, width: Int) {
+  about has_width(counts, mask, cell, width)
+  claim if width >= 1 and has_width(counts, mask, cell, width) { is_in_doubt(counts, mask, cell) }
+}
+
+pub proof fn doubt_is_a_width(counts: [List<Int>], mask: [List<Mark>], cell: Cell) {
+  require is_well_formed(counts, mask), is_in_doubt(counts, mask, cell)
+  claim has_width(counts, mask, cell, 1)
+
+  prove is_consistent(counts, counts, mask)
 }

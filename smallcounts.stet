@@ -3,6 +3,8 @@
 
 pub module
 
+part proofs/rules
+
 import ./audit
 import ./complement
 import ./goals { goal_of, is_guarded }
@@ -79,6 +81,7 @@ export fn protect(
 
   claim if fails Refusal(refusal) { refusal.is_right(counts, threshold, old mask) }
 
+  proof safe_mask_has_a_width_of_one(counts, threshold, mask)
   protection = protect_to_width(counts, threshold, 1, edit mask) catch WidthRefusal(refused) {
     fail refused.refusal
   }
@@ -113,14 +116,8 @@ export fn protect_to_width(
 
   claim if succeeds { protects(counts, threshold, width, old mask, mask) }
   claim if succeeds { audit.are_exact(result.ranges, counts, mask) }
-
-  // The short cells are just the guarded ones that are narrower than was asked.
   claim if succeeds {
-    grid.is_in_reading_order(result.short_cells) and every cell: Cell {
-      result.short_cells.has(cell)
-        == (is_guarded(counts, threshold, old mask, cell)
-          and not has_width(counts, mask, cell, width))
-    }
+    are_short(result.short_cells, counts, threshold, width, mask)
   }
 
   // No added cell can be spared, alone or with others.
@@ -151,11 +148,7 @@ export fn protect_to_width(
   // A refused table would be accepted at each width up to the greatest, and at no other.
   claim if succeeds { is_acceptable(counts, threshold, width, old mask) }
   claim if fails WidthRefusal { greatest_width, .. } {
-    0 <= greatest_width < width and every other: Int {
-      if other >= 1 {
-        is_acceptable(counts, threshold, other, old mask) == (other <= greatest_width)
-      }
-    }
+    0 <= greatest_width < width and is_acceptable_up_to(counts, threshold, greatest_width, old mask)
   }
 
   // A threshold that was left at zero by mistake would publish every count.
@@ -168,18 +161,17 @@ export fn protect_to_width(
   }
 
   widths = goals.needed_widths(counts, threshold, width, mask)
+  spec job = Job { counts, threshold, width, given: mask, required, widths }
+  prove job.is_ready()
   proposed = complement.choose(counts, required, widths) catch stuck {
+    proof stuck_job_is_refused(job, stuck)
     refusal = Refusal { cell: stuck.cell, reason: why_stuck(counts, mask, stuck.cell) }
     fail WidthRefusal { refusal, greatest_width: stuck.greatest_width }
   }
 
+  proof chosen_mask_protects(job, proposed)
   ranges = audit.confirm_safe(counts, proposed)
-  short_cells = grid.hidden_cells(required).filter(cell => {
-    range = ranges[cell.row][cell.column]
-    goals.needs_care(counts[cell.row][cell.column], threshold, mask[cell.row][cell.column])
-      and range.high - range.low < width
-  })
-
+  short_cells = find_short_cells(counts, threshold, width, proposed, ranges)
   mask = proposed
   Protection { ranges, short_cells }
 }
@@ -222,6 +214,20 @@ spec fn protects(
         has_width(counts, mask, cell, goal_of(counts, width, cell))
       }
     }
+}
+
+// Whether these are just the guarded cells that lack the width, in reading order.
+spec fn are_short(
+  cells: [Cell],
+  counts: [List<Int>],
+  threshold: Int,
+  width: Int,
+  mask: [List<Mark>],
+) -> Bool {
+  grid.is_in_reading_order(cells) and every cell: Cell {
+    cells.has(cell)
+      == (is_guarded(counts, threshold, mask, cell) and not has_width(counts, mask, cell, width))
+  }
 }
 
 // Whether it names the first small public count, or else the first cell that no mask can protect.
@@ -319,6 +325,19 @@ spec fn is_acceptable(counts: [List<Int>], threshold: Int, width: Int, mask: [Li
   }
 }
 
+spec fn is_acceptable_up_to(
+  counts: [List<Int>],
+  threshold: Int,
+  greatest_width: Int,
+  mask: [List<Mark>],
+) -> Bool {
+  every width: Int {
+    if width >= 1 {
+      is_acceptable(counts, threshold, width, mask) == (width <= greatest_width)
+    }
+  }
+}
+
 spec fn all_hidden(mask: [List<Mark>]) -> [List<Mark>] {
   mask.map(row => row.map(_ => Mark.hidden))
 }
@@ -364,6 +383,34 @@ fn with_small_counts_hidden(
   }
 
   marked
+}
+
+fn find_short_cells(
+  counts: [List<Int>],
+  threshold: Int,
+  width: Int,
+  mask: [List<Mark>],
+  ranges: [List<Range>],
+) -> List<Cell> {
+  proved require hides_small_counts(counts, threshold, mask)
+    and audit.are_exact(ranges, counts, mask)
+  claim never panics
+  claim are_short(result, counts, threshold, width, mask)
+
+  prove every cell: Cell {
+    if is_inside(ranges, cell) {
+      range = ranges[cell.row][cell.column]
+      0 <= range.low <= range.high
+        and has_width(counts, mask, cell, width) == (width <= range.high - range.low)
+    }
+  } by {
+    audit.width_of_range(ranges[cell.row][cell.column], counts, mask, cell, width)
+  }
+
+  grid.hidden_cells(mask).filter((Cell { row, column }) => {
+    goals.needs_care(counts[row][column], threshold, mask[row][column])
+      and ranges[row][column].high - ranges[row][column].low < width
+  })
 }
 
 // Explains a cell that has too few loops, even with every cell hidden that may be.

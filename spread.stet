@@ -1,6 +1,8 @@
 // Shows that a cell's range has some width, by two tables that a reader has to allow: one in which
 // the cell is low, and one in which it's high.
 
+part proofs/tables
+
 import ./audit
 import ./grid { Cell, Mark, is_hidden, is_valid, same_shape }
 import ./links { Direction, Leg, Links, are_movable, cells_of, is_at_limit, is_loop }
@@ -14,6 +16,7 @@ pub type Spread {
   pub readonly moved: List<Cell>,
 }
   claim same_shape(@low, @counts) and same_shape(@high, @counts)
+  claim every cell in @moved { is_inside(@counts, cell) }
   claim differs_only_at(@low, @counts, @moved) and differs_only_at(@high, @counts, @moved)
 
 spec fn differs_only_at(other: [List<Int>], counts: [List<Int>], cells: [Cell]) -> Bool {
@@ -75,11 +78,17 @@ pub fn Spread.reset(edit self) {
   claim never panics
   claim @counts == old @counts and @low == @counts and @high == @counts and @moved.is_empty()
 
-  for Cell { row, column } in @moved {
+  for at, Cell { row, column } in @moved {
+    invariant same_shape(@low, @counts) and same_shape(@high, @counts)
+    invariant differs_only_at(@low, @counts, @moved[at..])
+      and differs_only_at(@high, @counts, @moved[at..])
+
     @low[row][column] = @counts[row][column]
     @high[row][column] = @counts[row][column]
   }
 
+  proof same_counts(@low, @counts)
+  proof same_counts(@high, @counts)
   @moved.clear()
 }
 
@@ -93,12 +102,15 @@ pub fn Spread.widen(edit self, links: Links, cell: Cell, width: Int) {
   claim @gap(cell) >= width or @is_stuck(links.mask, cell)
 
   while @width(cell) < width and links.find_loop(@low, cell, :down) is some(legs) {
+    invariant @counts == old @counts and @fits(links.mask) and @gap(cell) >= (old self).gap(cell)
     decreases width - @gap(cell)
 
     @move_around(legs, :down, proof_only(links.mask), proof_only(cell))
   }
 
   while @width(cell) < width and links.find_loop(@high, cell, :up) is some(legs) {
+    invariant @counts == old @counts and @fits(links.mask) and @gap(cell) >= (old self).gap(cell)
+    invariant @gap(cell) >= width or is_at_limit(@low, links.mask, cell, :down)
     decreases width - @gap(cell)
 
     @move_around(legs, :up, proof_only(links.mask), proof_only(cell))

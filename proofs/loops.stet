@@ -1,7 +1,22 @@
-// Why a range has no gaps: moving fewer people around a loop also gives a table that a reader has
-// to allow.
+// Why a cell on a loop can move: taking any number of people around the loop, up to its capacity,
+// gives another table that a reader has to allow.
 
 part of audit
+
+pub proof fn loop_goes_further(
+  legs: [Leg],
+  counts: [List<Int>],
+  mask: [List<Mark>],
+  cell: Cell,
+  direction: Direction,
+) {
+  require is_valid(counts, mask), is_loop(legs, cell), are_movable(legs, counts, mask, direction)
+  claim not links.is_at_limit(counts, mask, cell, direction)
+
+  other = shifted(counts, legs, direction.sign, mask, cell)
+  prove is_consistent(other, counts, mask)
+    and direction.is_past(count_at(other, cell), count_at(counts, cell))
+}
 
 // A loop that can raise its cell by some amount can raise it by any less.
 proof fn smaller_moves_are_possible(

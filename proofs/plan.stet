@@ -97,6 +97,26 @@ spec fn agrees_at(
     and count_at(other, learned) == count_at(counts, learned)
 }
 
+proof fn needed_if_narrow_without(
+  counts: [List<Int>],
+  given: [List<Mark>],
+  widths: [List<Int>],
+  mask: [List<Mark>],
+  without: [List<Mark>],
+  extra: Cell,
+  cell: Cell,
+) {
+  require is_remarked(without, mask, extra, :hidden), is_hidden(given, cell.row, cell.column)
+  require not has_width(counts, without, cell, count_at(widths, cell))
+  claim is_needed(counts, given, widths, mask, extra)
+
+  prove every other: List<List<Int>> {
+    if agrees_at(other, counts, mask, extra) { reader.is_consistent(other, counts, without) }
+  }
+
+  prove narrows(counts, mask, extra, cell, count_at(widths, cell))
+}
+
 proof fn still_needed(
   counts: [List<Int>],
   given: [List<Mark>],
@@ -112,10 +132,38 @@ proof fn still_needed(
   }
 }
 
+proof fn planned_cell_has_width(plan: Plan, cell: Cell) {
+  require plan.hides_its_extras(), plan.supports.has(cell)
+  claim has_width(plan.spread.counts, plan.links.mask, cell, count_at(plan.widths, cell))
+
+  prove every corner in plan.supports[cell] {
+    is_hidden(plan.links.mask, corner.row, corner.column)
+  } by {
+    prove plan.relies_on(cell, corner)
+  }
+}
+
 proof fn finished_plan_is_safe(plan: Plan) {
   require plan.is_finished()
   claim gives_widths(plan.spread.counts, plan.given, plan.widths, plan.links.mask)
   claim is_safe(plan.spread.counts, plan.links.mask)
+
+  counts = plan.spread.counts
+  mask = plan.links.mask
+  prove every cell: Cell {
+    if is_hidden(plan.given, cell.row, cell.column) {
+      has_width(counts, mask, cell, count_at(plan.widths, cell))
+    }
+  } by {
+    planned_cell_has_width(plan, cell)
+  }
+
+  prove every cell: Cell {
+    if is_hidden(mask, cell.row, cell.column) { is_in_doubt(counts, mask, cell) }
+  } by {
+    reader.width_leaves_doubt(counts, mask, cell, count_at(plan.widths, cell))
+    needed_cell_is_in_doubt(counts, plan.given, plan.widths, mask, cell)
+  }
 }
 
 proof fn finished_plan_has_no_spare_cell(plan: Plan) {
