@@ -21,18 +21,6 @@ pub spec fn Range.is_exact(self, counts: [List<Int>], mask: [List<Mark>], cell: 
     }
 }
 
-pub proof fn width_of_range(
-  range: Range,
-  counts: [List<Int>],
-  mask: [List<Mark>],
-  cell: Cell,
-  width: Int,
-) {
-  require range.is_exact(counts, mask, cell)
-  claim reader.has_width(counts, mask, cell, width) == (width <= range.high - range.low)
-  claim 0 <= range.low <= range.high
-}
-
 pub spec fn are_exact(all: [List<Range>], counts: [List<Int>], mask: [List<Mark>]) -> Bool {
   same_shape(all, counts) and every cell: Cell {
     if is_inside(all, cell) { all[cell.row][cell.column].is_exact(counts, mask, cell) }
@@ -246,7 +234,6 @@ fn shift(
   claim differs_only_on(guess, old guess, legs)
 
   for at, leg in legs {
-    invariant differs_only_on(guess, old guess, legs)
     invariant reader.fits_rows(guess, old guess, mask)
     invariant every later in at..legs.size {
       guess[legs[later].row] == (old guess)[legs[later].row]

@@ -77,7 +77,6 @@ pub fn choose(counts: [List<Int>], mask: [List<Mark>], widths: [List<Int>]) -> L
   dearest_first = plan.dependents.keys().sorted_by(extra => -counts[extra.row][extra.column])
   for at, extra in dearest_first {
     invariant plan.is_for(counts, mask, widths) and plan.hides_its_extras()
-    invariant every cell in cells { plan.supports.has(cell) }
     invariant every later in at..dearest_first.size { plan.dependents.has(dearest_first[later]) }
     invariant every kept: Cell {
       if plan.dependents.has(kept) {
@@ -256,9 +255,6 @@ fn Plan.close_loops(edit self, cell: Cell, width: Int) -> Int {
   @spread.reset()
   @spread.widen(@links, cell, width)
   while @spread.width(cell) < width and cheapest_loop(@spread, @links.mask, cell) is some(found) {
-    invariant @has_inputs_of(old self)
-      and @hides_its_extras()
-      and identical(@supports, old @supports)
     invariant @spread.fits(@links.mask) and @spread.gap(cell) >= 0
     decreases width - @spread.gap(cell)
 

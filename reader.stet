@@ -129,5 +129,6 @@ pub proof fn doubt_is_a_width(counts: [List<Int>], mask: [List<Mark>], cell: Cel
   require is_well_formed(counts, mask), is_in_doubt(counts, mask, cell)
   claim has_width(counts, mask, cell, 1)
 
+  // The real table gives the other value.
   prove is_consistent(counts, counts, mask)
 }

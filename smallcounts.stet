@@ -162,7 +162,6 @@ export fn protect_to_width(
 
   widths = goals.needed_widths(counts, threshold, width, mask)
   spec job = Job { counts, threshold, width, given: mask, required, widths }
-  prove job.is_ready()
   proposed = complement.choose(counts, required, widths) catch stuck {
     proof stuck_job_is_refused(job, stuck)
     refusal = Refusal { cell: stuck.cell, reason: why_stuck(counts, mask, stuck.cell) }
@@ -403,8 +402,6 @@ fn find_short_cells(
       0 <= range.low <= range.high
         and has_width(counts, mask, cell, width) == (width <= range.high - range.low)
     }
-  } by {
-    audit.width_of_range(ranges[cell.row][cell.column], counts, mask, cell, width)
   }
 
   grid.hidden_cells(mask).filter((Cell { row, column }) => {

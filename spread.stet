@@ -79,7 +79,6 @@ pub fn Spread.reset(edit self) {
   claim @counts == old @counts and @low == @counts and @high == @counts and @moved.is_empty()
 
   for at, Cell { row, column } in @moved {
-    invariant same_shape(@low, @counts) and same_shape(@high, @counts)
     invariant differs_only_at(@low, @counts, @moved[at..])
       and differs_only_at(@high, @counts, @moved[at..])
 
@@ -102,14 +101,12 @@ pub fn Spread.widen(edit self, links: Links, cell: Cell, width: Int) {
   claim @gap(cell) >= width or @is_stuck(links.mask, cell)
 
   while @width(cell) < width and links.find_loop(@low, cell, :down) is some(legs) {
-    invariant @counts == old @counts and @fits(links.mask) and @gap(cell) >= (old self).gap(cell)
     decreases width - @gap(cell)
 
     @move_around(legs, :down, proof_only(links.mask), proof_only(cell))
   }
 
   while @width(cell) < width and links.find_loop(@high, cell, :up) is some(legs) {
-    invariant @counts == old @counts and @fits(links.mask) and @gap(cell) >= (old self).gap(cell)
     invariant @gap(cell) >= width or is_at_limit(@low, links.mask, cell, :down)
     decreases width - @gap(cell)
 

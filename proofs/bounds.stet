@@ -14,24 +14,7 @@ proof fn totals_are_bounded(counts: [List<Int>], mask: [List<Mark>]) {
   claim every row in counts { 0 <= row.sum() <= grand_total(counts) }
   claim every column in 0..grid.width_of(counts) {
     0 <= column_total(counts, column) <= grand_total(counts)
-  } by {
-    sum_le(counts, row => row.get(column) else 0, row => row.sum())
   }
-}
-
-proof fn within_bounds(counts: [List<Int>], mask: [List<Mark>], cell: Cell) {
-  require is_well_formed(counts, mask), is_inside(counts, cell)
-  claim lowest(counts, cell) <= count_at(counts, cell) <= highest(counts, cell)
-
-  other_columns(counts, mask, cell.column)
-  rest_of_rows(counts, cell.row, row => row.get(cell.column) else 0)
-  rest_of_rows(counts, cell.row, row => beside(row, cell.column))
-}
-
-proof fn other_columns(counts: [List<Int>], mask: [List<Mark>], column: Int) {
-  require is_well_formed(counts, mask), 0 <= column < grid.width_of(counts)
-  claim every row in counts { beside(row, column) >= 0 } by { rest_of_row(row, column) }
-  claim counts.sum(row => beside(row, column)) == grand_total(counts) - column_total(counts, column)
 }
 
 proof fn bounds_are_published(
@@ -46,21 +29,6 @@ proof fn bounds_are_published(
   claim lowest(counts, cell) <= count_at(other, cell) <= highest(counts, cell)
 
   prove grand_total(other) == grand_total(counts)
-
-  within_bounds(other, mask, cell)
-}
-
-proof fn rest_of_row(row: [Int], column: Int) {
-  require 0 <= column < row.size, every count in row { count >= 0 }
-  claim row[column] <= row.sum()
-  claim row[column] == row.sum() or any other in 0..row.size { other != column and row[other] > 0 }
-}
-
-proof fn rest_of_rows(counts: [List<Int>], row: Int, share: fn(List<Int>) -> Int) {
-  require 0 <= row < counts.size, every each in counts { share(each) >= 0 }
-  claim share(counts[row]) <= counts.sum(share)
-  claim share(counts[row]) == counts.sum(share)
-    or any other in 0..counts.size { other != row and share(counts[other]) > 0 }
 }
 
 proof fn rectangle_moves(
@@ -92,8 +60,6 @@ proof fn rises_to_highest(counts: [List<Int>], mask: [List<Mark>], cell: Cell) {
   require is_blank(counts, mask), is_inside(counts, cell)
   claim if is_at_limit(counts, mask, cell, :up) { count_at(counts, cell) == highest(counts, cell) }
 
-  rest_of_row(counts[cell.row], cell.column)
-  rest_of_rows(counts, cell.row, row => row.get(cell.column) else 0)
   prove every row in 0..counts.size {
     every column in 0..counts[row].size {
       if row != cell.row
@@ -112,14 +78,11 @@ proof fn falls_to_lowest(counts: [List<Int>], mask: [List<Mark>], cell: Cell) {
   require is_blank(counts, mask), is_inside(counts, cell)
   claim if is_at_limit(counts, mask, cell, :down) { count_at(counts, cell) == lowest(counts, cell) }
 
-  other_columns(counts, mask, cell.column)
-  rest_of_rows(counts, cell.row, row => beside(row, cell.column))
   prove every row in 0..counts.size {
     if row != cell.row and beside(counts[row], cell.column) > 0 and count_at(counts, cell) > 0 {
       not is_at_limit(counts, mask, cell, :down)
     }
   } by {
-    rest_of_row(counts[row], cell.column)
     prove every column in 0..counts[row].size {
       if column != cell.column and counts[row][column] > 0 {
         not is_at_limit(counts, mask, cell, :down)

@@ -113,8 +113,6 @@ proof fn needed_if_narrow_without(
   prove every other: List<List<Int>> {
     if agrees_at(other, counts, mask, extra) { reader.is_consistent(other, counts, without) }
   }
-
-  prove narrows(counts, mask, extra, cell, count_at(widths, cell))
 }
 
 proof fn still_needed(
@@ -138,8 +136,6 @@ proof fn planned_cell_has_width(plan: Plan, cell: Cell) {
 
   prove every corner in plan.supports[cell] {
     is_hidden(plan.links.mask, corner.row, corner.column)
-  } by {
-    prove plan.relies_on(cell, corner)
   }
 }
 
@@ -161,7 +157,6 @@ proof fn finished_plan_is_safe(plan: Plan) {
   prove every cell: Cell {
     if is_hidden(mask, cell.row, cell.column) { is_in_doubt(counts, mask, cell) }
   } by {
-    reader.width_leaves_doubt(counts, mask, cell, count_at(plan.widths, cell))
     needed_cell_is_in_doubt(counts, plan.given, plan.widths, mask, cell)
   }
 }

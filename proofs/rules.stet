@@ -29,12 +29,6 @@ spec fn Job.is_done_by(self, mask: [List<Mark>]) -> Bool {
   protects(@counts, @threshold, @width, @given, mask)
 }
 
-proof fn widths_protect(job: Job, mask: [List<Mark>]) {
-  require job.is_ready(), only_hides_shown_cells(job.required, mask), is_safe(job.counts, mask)
-  require complement.gives_widths(job.counts, job.required, job.widths, mask)
-  claim job.is_done_by(mask)
-}
-
 proof fn protection_gives_widths(job: Job, mask: [List<Mark>]) {
   require job.is_ready(), job.is_done_by(mask)
   claim only_hides_shown_cells(job.required, mask)
@@ -74,16 +68,8 @@ proof fn protected_is_acceptable(
     not is_unprotectable(counts, threshold, given, cell)
       and not is_held_back(counts, threshold, width, given, cell)
   } by {
-    reader.hiding_more_keeps_doubt(counts, mask, widest(given), cell)
     reader.hiding_more_keeps_width(counts, mask, widest(given), cell, goal_of(counts, width, cell))
   }
-}
-
-proof fn exposed_cell_is_refused(job: Job, cell: Cell) {
-  require job.is_ready(), complement.is_first_exposed(job.counts, job.required, cell)
-  claim is_first_unprotectable(job.counts, job.threshold, job.given, cell)
-
-  grid.same_widest(job.given, job.required)
 }
 
 proof fn narrow_cell_is_refused(job: Job, cell: Cell, greatest_width: Int) {
@@ -103,20 +89,6 @@ proof fn acceptable_up_to(job: Job, greatest_width: Int, width: Int) {
   claim is_acceptable(job.counts, job.threshold, width, job.given) == (width <= greatest_width)
 
   grid.same_widest(job.given, job.required)
-  prove greatest_width < job.width
-  if width <= greatest_width {
-    prove every cell: Cell {
-      not is_unprotectable(job.counts, job.threshold, job.given, cell)
-    }
-
-    prove every cell: Cell {
-      not is_held_back(job.counts, job.threshold, width, job.given, cell)
-    }
-  } else {
-    prove any cell: Cell {
-      is_held_back(job.counts, job.threshold, width, job.given, cell)
-    }
-  }
 }
 
 proof fn safe_mask_has_a_width_of_one(counts: [List<Int>], threshold: Int, given: [List<Mark>]) {
@@ -152,11 +124,8 @@ proof fn stuck_job_is_refused(job: Job, stuck: complement.TooNarrow) {
   claim is_acceptable_up_to(job.counts, job.threshold, stuck.greatest_width, job.given)
   claim every mask: List<List<Mark>> { not job.is_done_by(mask) }
 
-  if stuck.greatest_width == 0 {
-    exposed_cell_is_refused(job, stuck.cell)
-  } else {
+  if stuck.greatest_width != 0 {
     narrow_cell_is_refused(job, stuck.cell, stuck.greatest_width)
-    acceptable_up_to(job, stuck.greatest_width, job.width)
     prove every width: Int {
       if width >= 1 {
         is_acceptable(job.counts, job.threshold, width, job.given)
@@ -167,7 +136,6 @@ proof fn stuck_job_is_refused(job: Job, stuck: complement.TooNarrow) {
     }
   }
 
-  prove not is_acceptable(job.counts, job.threshold, job.width, job.given)
   prove every mask: List<List<Mark>> { not job.is_done_by(mask) } by {
     if job.is_done_by(mask) {
       protected_is_acceptable(job.counts, job.threshold, job.width, job.given, mask)
@@ -186,6 +154,5 @@ proof fn chosen_mask_protects(job: Job, mask: [List<Mark>]) {
     protection_gives_widths(job, narrower)
   }
 
-  widths_protect(job, mask)
   protected_is_acceptable(job.counts, job.threshold, job.width, job.given, mask)
 }

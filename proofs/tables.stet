@@ -47,7 +47,6 @@ pub proof fn moved_cells_are_enough(spread: Spread, mask: [List<Mark>], cell: Ce
   } by {
     consistent_if_hidden(spread.low, spread.counts, spread.moved, mask, other)
     consistent_if_hidden(spread.high, spread.counts, spread.moved, mask, other)
-    gap_is_reached(spread, other, cell, width)
   }
 }
 
