@@ -1,7 +1,7 @@
 # smallcounts
 Hides the small counts in a two-way table, such as people by county and age, and then enough other cells that subtraction from the row and column totals can't reveal them. It's written in Stet, for a Go program that keeps the data and does the publishing.
 
-Each hidden cell links its row to its column. Around a loop of links, counts can go up and down in turn without changing a total, so a reader can't tell which are real. The library closes the cheapest loop for each cell that lacks one, gives back any cells that turn out to be spare, and reports each cell's possible range.
+Each hidden cell links its row to its column. Around a loop of links, counts can go up and down in turn without changing a total, so a reader can't tell which are real. The library closes the cheapest loops for each cell until its range is wide enough, gives back any cells that turn out to be spare, and reports each cell's possible range.
 
 ## Try it
 You need Stet, Go 1.22 or later, and a C compiler.
@@ -20,7 +20,7 @@ Dunes,0..2,41,17,0..2,60
 Elk Flat,28,115,46,9,198
 total,6176,17647,3926,493,28242
 ```
-The input's first row and first column are labels, which are printed as they are. It mustn't have totals or subtotals, since those can give a hidden cell away. A count that ends in `!` is already public. Without `-ranges`, a hidden cell is printed as `x`.
+The input's first row and first column are labels, which are printed as they are. It mustn't have totals or subtotals, since those can give a hidden cell away. A count that ends in `!` is already public, and one that ends in `?` is sensitive. Without `-ranges`, a hidden cell is printed as `x`. `-width N` asks for [wider ranges](#wider-ranges), and names each short cell on standard error.
 
 ## Call it from Go
 Build the library as above. In your go.mod, write `require smallcounts v0.0.0` and `replace smallcounts => PATH/hosts/go`. Then import `"smallcounts"`:
@@ -42,47 +42,90 @@ fmt.Println(mask[0][0] == smallcounts.Hidden, ranges[0][0])
 // Output: true {0 12}
 ```
 - Pass the counts without any totals or subtotals.
-- A mask marks each cell as `Shown`, `Hidden` or `Public`, and `Protect` edits it in place. Cells that you hid yourself are protected too.
+- A mask marks each cell as `Shown`, `Hidden`, `Public` or `Sensitive`, and `Protect` edits it in place. Cells that you hid yourself are protected too.
+- A `Sensitive` cell is hidden and keeps its mark, so use `mark.Hides()` to decide what to leave out, and not `== Hidden`.
 - If no mask could protect the table, the error is a `*Refusal`, which names a cell and the reason.
 - `PossibleRanges(counts, mask)` audits any mask. A hidden cell whose `Low` equals its `High` can be worked out.
 
+## Wider ranges
+Two values may be too few: a range of 1 to 2 shows that somebody is there. `ProtectToWidth` asks for more:
+
+```go
+counts := [][]int64{
+	{2, 0, 0},
+	{30, 40, 50},
+	{20, 9, 9},
+}
+mask := smallcounts.NewMask(counts)
+mask[1][0] = smallcounts.Sensitive
+
+ranges, short, err := smallcounts.ProtectToWidth(counts, 5, 10, mask)
+if err != nil {
+	log.Fatal(err)
+}
+fmt.Println(ranges[1][0], short) // A county of two can't give a width of 10.
+// Output: {21 52} [{0 0}]
+```
+- A range's *width* is its high end minus its low end. A width of 1 gives the same mask as `Protect`.
+- A cell is *guarded* if its count is small or it's marked `Sensitive`. Every other hidden cell needs only two values.
+- A guarded cell's *goal* is the width that you ask for, or the width that it would have with every cell hidden, public ones too, if that's less. It's *short* if it ends up narrower than you asked.
+- A refusal is a `*WidthRefusal`, which adds the `GreatestWidth` that would be accepted, or 0 if none would. Besides what `Protect` refuses, it refuses a goal that needs a public cell.
+
+## What it doesn't protect against
+- **A reader who knows the method** and the threshold can rule out each table that would have led to another mask. With the rows 2 21 0, 33 12 2 and 6 19 0 and a threshold of 5, that reveals both 2s, though their ranges are 0 to 2. At a width of 1, it revealed a small count in 7% of 3,489 random 3 by 3 tables, and none in one of 254 by 18. We haven't measured other widths.
+- **A reader who knows more,** such as other tables of the same people. Keep a refusal's greatest width in the office too, since it's worked out from the hidden counts.
+- **Small totals** are published, so a county of 2 people shows a total of 2.
+- **Narrow ranges.** The default is only two values, and a short cell may have no more at any width.
+- **A zero that everybody knows,** such as children in a prison, may be hidden to protect another cell unless you mark it public. In the first sample, a reader who knows that nobody in Dunes is 85 or over can work out all four cells.
+- **A file with the wrong layout.** `publish` is a sample, and trusts it. If the header or the column of names is missing, the counts there are printed as labels. A total under a name such as "All ages" is taken for counts, and can give hidden cells away.
+
+## Speed
 An invented state of 254 counties by 101 ages takes about 12 ms, and a nation of 3,144 counties 0.6 s and 45 MB. The hardest tables that we tried at those sizes took 0.4 s and, with half of the nation's counties wholly hidden, 62 s. Taller tables slow down quickly: with 18 columns, 20,000 rows take 7 s, and 85,000 over three minutes.
 
-## What's proved
-Here a *reader* knows the visible cells, the row and column totals, and that no count is negative. Someone who knows more, even just how this library chooses its cells, can sometimes work out a hidden count. [NOTES.md](NOTES.md) has an example.
+With a threshold and width of 10, the state takes about 30 ms, and 3,144 counties by 18 ages 0.4 s. At a width of 100 they take 0.5 s and 2 s. Time goes by how many loops each cell needs, and not by the size of the numbers: a 30 by 30 table of counts up to 10^15 took under 0.1 s at each width that we tried, including the largest. But a large table is slow at a width that's far above its small counties' counts. At the largest width, 100 by 18 took 0.8 s and 254 by 18 took 18 s, and we stopped 254 by 101 after two minutes at a width of 1,000.
 
-Proved of the Stet library, for every table, threshold and mask:
+## What's proved
+Here a *reader* knows the visible cells, the row and column totals, and that no count is negative. Someone who knows more, even just how this library chooses its cells, can sometimes work out a hidden count.
+
+Proved of the Stet library, for every table, threshold, width and mask:
 - Every call finishes, with an answer or one of the errors below. None stops on an overflow, a bad index or a check of its own.
-- Input is called malformed just when the rows are ragged, the mask has another shape, a count is negative, the total doesn't fit in an int64 or the threshold is below 1. The error names a fault that the input really has, and for a negative count, a cell that holds one.
+- Input is called malformed just when the rows are ragged, the mask has another shape, a count is negative, the total doesn't fit in an int64 or the threshold or the width is below 1. The error names a fault that the input really has, and for a negative count, a cell that holds one.
 - Any other table is protected, unless no mask could protect it. Only then is it refused.
-- Once it's protected, every nonzero count below the threshold is hidden, and each hidden cell has at least two possible values.
-- `Protect` only ever turns `Shown` cells into `Hidden` ones, and if it fails, the mask is untouched. It can only read the counts, so they and their totals never change.
-- No added cell can be spared. Showing any one or more of them again would expose a hidden cell.
-- A refusal names the first small public count in reading order, or else the first cell that has to be hidden and that no mask can protect. Its reason is the right one for that cell.
+- Once it's protected, every nonzero count below the threshold is hidden, each hidden cell has at least two possible values, and each guarded cell reaches its goal.
+- The short cells are just the guarded ones that are narrower than was asked, in reading order.
+- Protecting only ever turns `Shown` cells into `Hidden` ones, and if it fails, the mask is untouched. It can only read the counts, so they and their totals never change.
+- No added cell can be spared. Showing any one or more of them again would leave a hidden cell with one value, or a guarded cell under its goal.
+- A refusal names the first small public count in reading order, or else the first cell that has to be hidden and that no mask gives two values, or else the first guarded cell whose goal needs a public one. Its reason is the right one for that cell.
+- A refused table would be accepted at every width from 1 to the greatest that the refusal gives, and at no other.
 - A reader has to allow every whole number in a range, and can rule out every other.
 
 Where the proofs stop:
 - They assume that memory doesn't run out, and take Stet's compiler and standard library on trust. They don't say how long a call takes.
 - They don't say that the mask is cheap, only that no part of it is spare.
-- They end at the library's two exports, so they don't cover any Go code.
+- They end at the library's three exports, so they don't cover any Go code.
 
-Every call of `Protect` also looks over the ranges before it changes the mask, and would end with `ErrStopped` if a hidden cell had only one value. That's proved never to happen.
+Every call of `Protect` or `ProtectToWidth` also looks over the ranges before it changes the mask, and would end with `ErrStopped` if a hidden cell had only one value. That's proved never to happen.
 
 Only tested:
-- **The cost.** Each loop is the cheapest when it's chosen, and spare cells are given back dearest first. On small tables, the mask is compared with that of a plain version which lists every loop. It may not be the cheapest possible: over 200 random 3 by 4 tables, the added cells held 3.4% more people than the best masks' did, though a single table's can hold about twice as many. On three invented tables of 254 to 3,144 counties, two masks hide the fewest people possible, and the third is within 12%.
-- **The Go package and its caller,** which test/hosts.sh builds and tests. On three invented tables of 254 counties, a reader written in Go, which shares no code with the library, works out every range again and checks that each added cell is needed.
+- **The cost.** Each loop is the cheapest when it's chosen, and spare cells are given back dearest first. On small tables at a width of 1, the mask is compared with that of a plain version which lists every loop. It may not be the cheapest possible: over 200 random 3 by 4 tables, the added cells held 3.4% more people than the best masks' did, though a single table's can hold about twice as many. On three invented tables of 254 to 3,144 counties, two masks hide the fewest people possible, and the third is within 12%.
+- **The cost of wider ranges.** Over 200 random 3 by 4 tables of counts up to 99, less those refused, with a threshold of 10, the added cells held 3.9% more people than the best masks' did at a width of 10, 4.1% at 50 and 2.5% at 100. The worst single table's held 1.9 times as many.
+- **Protecting a result again,** at the same width or less, changes nothing.
+- **The Go package and its caller,** which test/hosts.sh builds and tests. On three invented tables of 254 counties, a reader written in Go, which shares no code with the library, works out every range again and checks that each added cell is needed. It also checks the ranges and goals of the state and the nation at a width of 10, which have to take under ten seconds each.
 
 The tests also compare the proved answers with those of a reader who tries every small table, in case a claim says the wrong thing.
 
 ## Files
 | File | What it has |
 |-|-|
-| smallcounts.stet | The two exports, and their claims |
+| smallcounts.stet | The three exports, and their claims |
 | grid.stet | Cells, marks and the checks on input |
 | links.stet | Loops of hidden cells |
+| goals.stet | The width that each cell needs |
+| spread.stet | The low and high tables that show a cell's width |
 | cheapest.stet, complement.stet | The choice of extra cells to hide |
 | audit.stet | The ranges |
 | reader.stet | What a reader knows, in the terms that the claims use |
-| proofs/ | Why a cell can move just when it has a loop, why the searches miss none, and why the chosen cells are enough |
+| proofs/ | Why a cell can move just when it has a loop, why the searches miss none, why a goal's limit is right, and why the chosen cells are enough |
 | model.tests, cost.tests | The slow, plain versions that the tests compare with |
+| width.tests | The tests of protecting to a width |
 | hosts/go/ | The Go package, with a small caller in publish/ |

@@ -23,3 +23,20 @@ func ExampleProtect() {
 	fmt.Println(mask[0][0] == smallcounts.Hidden, ranges[0][0])
 	// Output: true {0 12}
 }
+
+func ExampleProtectToWidth() {
+	counts := [][]int64{
+		{2, 0, 0},
+		{30, 40, 50},
+		{20, 9, 9},
+	}
+	mask := smallcounts.NewMask(counts)
+	mask[1][0] = smallcounts.Sensitive
+
+	ranges, short, err := smallcounts.ProtectToWidth(counts, 5, 10, mask)
+	if err != nil {
+		log.Fatal(err)
+	}
+	fmt.Println(ranges[1][0], short) // A county of two can't give a width of 10.
+	// Output: {21 52} [{0 0}]
+}
