@@ -1,7 +1,7 @@
 # Notes
 
 ## Open questions for the owner
-None.
+- **Where should a row go if its cell in the `-by` column is hidden?** Going by the real count would break rules 2 and 7. With the rows Ash 2 0, Elm 30 50 and Oak 30 40, Oak's first cell is hidden as 30 to 32. Listing Oak below Elm for its count would show that it's 30, and so that Ash's is 2. So a hidden cell goes by the low end of its range (rule 10), and its row may be above one with a larger count. The high end would be as safe, and so would putting those rows last.
 
 ## Rules that must always hold
 README.md says what *width*, *guarded*, *goal* and *short* mean.
@@ -14,6 +14,8 @@ README.md says what *width*, *guarded*, *goal* and *short* mean.
 7. A cell's range is exactly what a reader could work out, no wider and no narrower.
 8. Every guarded cell reaches its goal: the lesser of the width asked for and the width that it would have if every cell were hidden, public ones too.
 9. No added cell is spare: showing any one or more of them again would break rule 2 or 8.
+10. The order of the rows tells a reader nothing new: tables that are published alike get the same order.
+11. An order has every row exactly once, and changes no count, mark or range.
 
 ## Other rules
 The owner has decided these:
@@ -33,11 +35,13 @@ And the rest:
 - Those refusals come first at any width, and give 0 as the greatest width. Otherwise a refusal names the first guarded cell whose goal needs a public cell, and gives the greatest width that the whole table would be accepted at, which another cell may set.
 - Each hidden cell, in reading order, gets the loop that's cheapest given what's hidden so far, and a guarded cell gets more until it reaches its goal. Then the added cells that turn out to be spare are shown again, dearest first.
 - A threshold of 1 makes no count small, and only protects the cells that the office hid.
-- The library accepts an empty table.
+- The library accepts an empty table. One with no rows has no columns to order it by.
+- If a table is malformed and also lacks the column to order it by, the error names the table's fault.
 - The same input always gives the same mask, and protecting a protected mask again, at the same width or less, changes nothing.
 - `publish` prints labels in full, so it refuses a file whose rows seem to have run into them: one with nothing below its header, or with a label that has both a line break and a comma.
 - `publish` reads its threshold and width in decimal, and uses 5 and 1 if they're left out. It refuses any argument that isn't one of its flags.
 - `publish` refuses a row or column named "total", "totals" or "grand total", in upper or lower case.
 - `publish` refuses a count that's marked with both `!` and `?`.
 - `publish` names each short cell on one line of standard error, with a space for any line break in its labels, and without its count. That changes neither the table nor the exit code.
+- `publish` checks the label of `-by` after it reads the file and before it protects the table, so a bad label is reported ahead of a refusal. `-by ""` names a column whose label is empty.
 - A refusal's message gives the greatest width, unless that's 0.
