@@ -56,6 +56,19 @@ pub fn ranges(counts: [List<Int>], mask: [List<Mark>]) -> List<List<Range>> {
   all
 }
 
+// The low end of each range in one column.
+pub fn low_ends(counts: [List<Int>], mask: [List<Mark>], column: Size) -> List<Int> {
+  proved require is_valid(counts, mask) and column < width_of(counts)
+
+  links = Links.new(mask)
+  var guess = copy counts, lows = List<Int>()
+  for row in 0..counts.size {
+    lows.push(push_to_limit(edit guess, links, Cell { row, column }, :down, proof_only(counts)))
+  }
+
+  lows
+}
+
 // Returns the ranges of a safe mask. Its last look at them is proved to find nothing, and is kept
 // because it's nearly free, and a count that has been published can't be taken back.
 pub fn confirm_safe(counts: [List<Int>], mask: [List<Mark>]) -> List<List<Range>> {

@@ -22,6 +22,7 @@ pub type InputError =
   | total_too_large
   | threshold_below_one
   | width_below_one
+  | no_such_column
 
 pub spec fn width_of<T: Exact>(rows: [List<T>]) -> Int {
   if rows.size == 0 { 0 } else { rows[0].size }
@@ -96,7 +97,7 @@ pub spec fn has_fault(counts: [List<Int>], mask: [List<Mark>], fault: InputError
       row < counts.size and column < counts[row].size and counts[row][column] < 0
     }
     :total_too_large => counts.sum(row => positive_sum(row)) > Int.max_value()
-    :threshold_below_one | :width_below_one => false
+    :threshold_below_one | :width_below_one | :no_such_column => false
   }
 }
 

@@ -12,7 +12,7 @@ pub fn possible_values(counts: [List<Int>], mask: [List<Mark>]) -> List<List<Lis
   })
 }
 
-fn consistent_tables(counts: [List<Int>], mask: [List<Mark>]) -> List<List<List<Int>>> {
+pub fn consistent_tables(counts: [List<Int>], mask: [List<Mark>]) -> List<List<List<Int>>> {
   totals = column_totals(counts)
   var tables: List<List<List<Int>>> = [[]]
   for index, row in counts {
@@ -83,4 +83,16 @@ pub fn guarded_cells(counts: [List<Int>], threshold: Int, mask: [List<Mark>]) ->
   }
 
   cells
+}
+
+// The figures' positions, found by counting down from the largest. None may be negative.
+pub fn largest_first(figures: [Int]) -> List<Size> {
+  var rows = List<Size>()
+  for value in reverse 0..=figures.sum() {
+    for row, figure in figures {
+      if figure == value { rows.push(row) }
+    }
+  }
+
+  rows
 }

@@ -9,12 +9,14 @@ import ./audit
 import ./complement
 import ./goals { goal_of, is_guarded }
 import ./grid { grand_total, is_hidden, is_well_formed, only_hides_shown_cells, same_shape, widest }
+import ./order
 import ./reader { count_at, has_width, is_in_doubt, is_inside, is_safe }
 
 pub type Cell = grid.Cell
 pub type Mark = grid.Mark
 pub type InputError = grid.InputError
 pub type Range = audit.Range
+pub type SortKey = order.SortKey
 
 // A cell that has to be hidden, and that no mask can protect.
 pub data Refusal { cell: Cell, reason: Reason }
@@ -187,6 +189,18 @@ export fn possible_ranges(counts: [List<Int>], mask: [List<Mark>]) -> List<List<
 
   grid.validate(counts, mask)
   audit.ranges(counts, mask)
+}
+
+// The row numbers in the order to print them, from largest to smallest, with ties left as they
+// came. A hidden cell goes by the low end of its range, so pass the mask that will be published.
+export fn row_order(counts: [List<Int>], mask: [List<Mark>], key: SortKey) -> List<Size>
+    fails InputError {
+  grid.validate(counts, mask)
+  if key is :column(column) and not (0 <= column < grid.column_count(counts)) {
+    fail :no_such_column
+  }
+
+  order.rows_by(counts, mask, key)
 }
 
 spec fn hides_small_counts(counts: [List<Int>], threshold: Int, mask: [List<Mark>]) -> Bool {
