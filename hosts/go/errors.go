@@ -17,6 +17,7 @@ var (
 	ErrTotalTooLarge   = errors.New("the table's total doesn't fit in an int64")
 	ErrThreshold       = errors.New("the threshold is below 1")
 	ErrWidth           = errors.New("the width is below 1")
+	ErrNoSuchColumn    = errors.New("the table has no such column")
 )
 
 // ErrStopped means that the library couldn't finish the call: a Mark wasn't one of the four,
@@ -109,6 +110,8 @@ func inputError(failure *C.smallcounts_InputError) error {
 		return ErrThreshold
 	case C.smallcounts_InputError_width_below_one:
 		return ErrWidth
+	case C.smallcounts_InputError_no_such_column:
+		return ErrNoSuchColumn
 	}
 	panic(fmt.Sprintf("smallcounts: unknown input error %d", failure.kind))
 }

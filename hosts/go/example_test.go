@@ -40,3 +40,23 @@ func ExampleProtectToWidth() {
 	fmt.Println(ranges[1][0], short) // A county of two can't give a width of 10.
 	// Output: {21 52} [{0 0}]
 }
+
+func ExampleOrderByColumn() {
+	counts := [][]int64{
+		{2, 40, 10},
+		{600, 300, 80},
+		{12, 40, 11},
+		{30, 500, 25},
+	}
+	mask := smallcounts.NewMask(counts)
+	if _, err := smallcounts.Protect(counts, 5, mask); err != nil {
+		log.Fatal(err)
+	}
+
+	order, err := smallcounts.OrderByColumn(counts, mask, 1)
+	if err != nil {
+		log.Fatal(err)
+	}
+	fmt.Println(order)
+	// Output: [3 1 0 2]
+}

@@ -136,6 +136,46 @@ func PossibleRanges(counts [][]int64, mask [][]Mark) ([][]Range, error) {
 	return copyRanges(member[C.smallcounts_RangeListList](result.anon0[:])), nil
 }
 
+// OrderByColumn returns the row numbers in the order to print them, so that the column reads from
+// largest to smallest. Rows that tie keep their order.
+//
+// A hidden cell goes by the low end of its range, since a row's place could give its count away.
+// So protect the table first, and pass the mask that will be published.
+func OrderByColumn(counts [][]int64, mask [][]Mark, column int) ([]int, error) {
+	key := C.smallcounts_SortKey{kind: C.smallcounts_SortKey_column}
+	*member[C.int64_t](key.anon0[:]) = C.int64_t(column)
+	return rowOrder(counts, mask, key)
+}
+
+// OrderByTotal returns the row numbers from the largest total to the smallest. Rows that tie keep
+// their order.
+func OrderByTotal(counts [][]int64, mask [][]Mark) ([]int, error) {
+	return rowOrder(counts, mask, C.smallcounts_SortKey{kind: C.smallcounts_SortKey_total})
+}
+
+func rowOrder(counts [][]int64, mask [][]Mark, key C.smallcounts_SortKey) ([]int, error) {
+	call := beginCall()
+	defer call.end()
+
+	masks := call.markLists(mask)
+	var result C.smallcounts_IntListOrInputError
+	status := C.smallcounts_try_row_order(call.heap, call.counts(counts),
+		C.smallcounts_MarkListSlice{data: first(masks), size: size(masks)}, &key, &result)
+	if status != C.smallcounts_RETURNED {
+		return nil, call.stopped()
+	}
+	if result.kind != C.smallcounts_IntListOrInputError_ok {
+		return nil, inputError(member[C.smallcounts_InputError](result.anon0[:]))
+	}
+
+	rows := member[C.smallcounts_IntList](result.anon0[:])
+	order := make([]int, rows.size)
+	for place, row := range unsafe.Slice(rows.data, rows.size) {
+		order[place] = int(row)
+	}
+	return order, nil
+}
+
 func rowsOverlap(mask [][]Mark) bool {
 	// If two rows overlap, one of them begins inside the other.
 	rowAt := make(map[*Mark]int, len(mask))

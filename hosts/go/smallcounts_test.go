@@ -64,6 +64,12 @@ func TestMalformedCalls(t *testing.T) {
 		if _, err := PossibleRanges(test.counts, test.mask); !errors.Is(err, test.want) {
 			t.Errorf("got %v, want %v", err, test.want)
 		}
+		if _, err := OrderByColumn(test.counts, test.mask, 0); !errors.Is(err, test.want) {
+			t.Errorf("by column, got %v, want %v", err, test.want)
+		}
+		if _, err := OrderByTotal(test.counts, test.mask); !errors.Is(err, test.want) {
+			t.Errorf("by total, got %v, want %v", err, test.want)
+		}
 	}
 }
 
