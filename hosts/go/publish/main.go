@@ -31,6 +31,11 @@ func main() {
 	threshold := decimalFlag("threshold", 5, "hide nonzero counts below this `number`")
 	width := decimalFlag("width", 1, "widen each small or sensitive count's range to this `number`")
 	showRanges := flag.Bool("ranges", false, "print each hidden cell's range in place of x")
+	var by *string // An empty label isn't the same as none.
+	flag.Func("by", "list the rows largest first, by the column with this `label`, or by total", func(label string) error {
+		by = &label
+		return nil
+	})
 	flag.Parse()
 
 	// Parsing stops at the first word that isn't a flag, so a threshold after it would be ignored.
@@ -40,7 +45,7 @@ func main() {
 		os.Exit(2)
 	}
 
-	if err := publish(os.Stdin, os.Stdout, os.Stderr, *threshold, *width, *showRanges); err != nil {
+	if err := publish(os.Stdin, os.Stdout, os.Stderr, *threshold, *width, *showRanges, by); err != nil {
 		fmt.Fprintln(os.Stderr, "publish:", err)
 		os.Exit(1)
 	}
@@ -55,10 +60,16 @@ func decimalFlag(name string, value int64, usage string) *int64 {
 	return &value
 }
 
-func publish(input io.Reader, output, warnings io.Writer, threshold, width int64, showRanges bool) error {
+func publish(input io.Reader, output, warnings io.Writer, threshold, width int64, showRanges bool, by *string) error {
 	t, err := readTable(input)
 	if err != nil {
 		return err
+	}
+	var sortColumn int
+	if by != nil {
+		if sortColumn, err = t.findColumn(*by); err != nil {
+			return err
+		}
 	}
 
 	ranges, short, err := smallcounts.ProtectToWidth(t.counts, threshold, width, t.mask)
@@ -69,7 +80,15 @@ func publish(input io.Reader, output, warnings io.Writer, threshold, width int64
 	if err != nil {
 		return err
 	}
-	if err := csv.NewWriter(output).WriteAll(t.published(ranges, showRanges)); err != nil {
+
+	// The rows are moved only now, since their order affects which cells are hidden.
+	records := t.published(ranges, showRanges)
+	if by != nil {
+		if err := t.sortRows(records[1:len(records)-1], sortColumn); err != nil {
+			return err
+		}
+	}
+	if err := csv.NewWriter(output).WriteAll(records); err != nil {
 		return err
 	}
 
@@ -177,6 +196,44 @@ func (t *table) published(ranges [][]smallcounts.Range, showRanges bool) [][]str
 		totals = append(totals, fmt.Sprint(total))
 	}
 	return append(records, append(totals, fmt.Sprint(sum(columnTotals))))
+}
+
+// totalsColumn stands for the rows' totals, where a column's number is expected.
+const totalsColumn = -1
+
+func (t *table) findColumn(label string) (int, error) {
+	if label == "total" {
+		return totalsColumn, nil
+	}
+
+	labels := t.header[1:]
+	column := slices.Index(labels, label)
+	if column < 0 {
+		return 0, fmt.Errorf("no column of counts is labeled %q", label)
+	}
+	if slices.Contains(labels[column+1:], label) {
+		return 0, fmt.Errorf("more than one column is labeled %q", label)
+	}
+	return column, nil
+}
+
+// sortRows takes a record for each row of the protected table, and puts the largest first.
+func (t *table) sortRows(records [][]string, column int) (err error) {
+	var order []int
+	if column == totalsColumn {
+		order, err = smallcounts.OrderByTotal(t.counts, t.mask)
+	} else {
+		order, err = smallcounts.OrderByColumn(t.counts, t.mask, column)
+	}
+	if err != nil {
+		return err
+	}
+
+	inFileOrder := slices.Clone(records)
+	for place, row := range order {
+		records[place] = inFileOrder[row]
+	}
+	return nil
 }
 
 func sum(counts []int64) (total int64) {
