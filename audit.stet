@@ -56,13 +56,35 @@ pub fn ranges(counts: [List<Int>], mask: [List<Mark>]) -> List<List<Range>> {
   all
 }
 
+// Whether a reader has to allow each row's value, and can rule out everything below it.
+pub spec fn are_low_ends(
+  lows: [Int],
+  counts: [List<Int>],
+  mask: [List<Mark>],
+  column: Int,
+) -> Bool {
+  every cell: Cell {
+    if cell.row < lows.size and cell.column == column {
+      is_possible(counts, mask, cell, lows[cell.row]) and every other: List<List<Int>> {
+        if is_consistent(other, counts, mask) { lows[cell.row] <= count_at(other, cell) }
+      }
+    }
+  }
+}
+
 // The low end of each range in one column.
 pub fn low_ends(counts: [List<Int>], mask: [List<Mark>], column: Size) -> List<Int> {
   proved require is_valid(counts, mask) and column < width_of(counts)
+  claim never panics
+  claim terminates
+  claim result.size == counts.size and are_low_ends(result, counts, mask, column)
 
   links = Links.new(mask)
   var guess = copy counts, lows = List<Int>()
   for row in 0..counts.size {
+    invariant is_consistent(guess, counts, mask)
+    invariant lows.size == row and are_low_ends(lows, counts, mask, column)
+
     lows.push(push_to_limit(edit guess, links, Cell { row, column }, :down, proof_only(counts)))
   }
 

@@ -10,7 +10,7 @@ import ./complement
 import ./goals { goal_of, is_guarded }
 import ./grid { grand_total, is_hidden, is_well_formed, only_hides_shown_cells, same_shape, widest }
 import ./order
-import ./reader { count_at, has_width, is_in_doubt, is_inside, is_safe }
+import ./reader { count_at, has_width, is_consistent, is_in_doubt, is_inside, is_safe }
 
 pub type Cell = grid.Cell
 pub type Mark = grid.Mark
@@ -195,12 +195,66 @@ export fn possible_ranges(counts: [List<Int>], mask: [List<Mark>]) -> List<List<
 // came. A hidden cell goes by the low end of its range, so pass the mask that will be published.
 export fn row_order(counts: [List<Int>], mask: [List<Mark>], key: SortKey) -> List<Size>
     fails InputError {
+  spec is_auditable = is_well_formed(counts, mask) and grand_total(counts) <= Int.max_value()
+
+  claim never panics
+  claim terminates
+  claim succeeds == (is_auditable and key.is_in(counts))
+  claim if fails InputError(fault) {
+    if is_auditable { fault is :no_such_column } else { grid.has_fault(counts, mask, fault) }
+  }
+
+  claim if succeeds { order.has_each_row_once(result, counts.size) }
+  claim if succeeds { order.is_right(result, counts, mask, key) }
+
+  // The figures that are printed read from largest to smallest.
+  claim if succeeds {
+    every place, lower in result {
+      every upper in result[..place] {
+        if key.is_visible(mask, upper) and key.is_visible(mask, lower) {
+          key.puts_above(counts, upper, lower)
+        }
+      }
+    }
+  }
+
+  // No row is above one that a reader knows should come first, even if their cells are hidden.
+  claim if succeeds {
+    every place, lower in result {
+      every upper in result[..place] {
+        any other: List<List<Int>> {
+          is_consistent(other, counts, mask) and key.puts_above(other, upper, lower)
+        }
+      }
+    }
+  }
+
   grid.validate(counts, mask)
   if key is :column(column) and not (0 <= column < grid.column_count(counts)) {
     fail :no_such_column
   }
 
-  order.rows_by(counts, mask, key)
+  rows = order.rows_by(counts, mask, key)
+  proof order.agrees_with_counts(rows, counts, mask, key)
+  rows
+}
+
+// An order tells a reader nothing new: every table that fits what's published has the same one.
+pub proof fn order_reveals_nothing(
+  counts: [List<Int>],
+  other: [List<Int>],
+  mask: [List<Mark>],
+  key: SortKey,
+) {
+  require is_well_formed(counts, mask), is_consistent(other, counts, mask)
+  claim (row_order(other, mask, key) catch _ { [] })
+    == (row_order(counts, mask, key) catch _ { [] })
+
+  prove grand_total(other) == grand_total(counts)
+
+  rows = row_order(counts, mask, key) catch _ { [] }
+  other_rows = row_order(other, mask, key) catch _ { [] }
+  order.only_one_is_right(rows, other_rows, counts, other, mask, key)
 }
 
 spec fn hides_small_counts(counts: [List<Int>], threshold: Int, mask: [List<Mark>]) -> Bool {
