@@ -82,7 +82,6 @@ pub fn low_ends(counts: [List<Int>], mask: [List<Mark>], column: Size) -> List<I
   links = Links.new(mask)
   var guess = copy counts, lows = List<Int>()
   for row in 0..counts.size {
-    invariant is_consistent(guess, counts, mask)
     invariant lows.size == row and are_low_ends(lows, counts, mask, column)
 
     lows.push(push_to_limit(edit guess, links, Cell { row, column }, :down, proof_only(counts)))

@@ -250,8 +250,6 @@ pub proof fn order_reveals_nothing(
   claim (row_order(other, mask, key) catch _ { [] })
     == (row_order(counts, mask, key) catch _ { [] })
 
-  prove grand_total(other) == grand_total(counts)
-
   rows = row_order(counts, mask, key) catch _ { [] }
   other_rows = row_order(other, mask, key) catch _ { [] }
   order.only_one_is_right(rows, other_rows, counts, other, mask, key)

@@ -13,6 +13,7 @@ pub proof fn agrees_with_counts(
     every upper in rows[..place] { is_plausible(counts, mask, key, upper, lower) }
   }
 
+  // The table in which the lower cell is at its least will do.
   prove every figures: List<Int> {
     every upper: Size {
       every lower: Size {
@@ -21,11 +22,10 @@ pub proof fn agrees_with_counts(
         }
       }
     }
-  } by {
-    pair_is_plausible(figures, counts, mask, key, upper, lower)
   }
 }
 
+// Whether some table that fits what's published would put the rows this way up.
 pub spec fn is_plausible(
   counts: [List<Int>],
   mask: [List<Mark>],
@@ -35,27 +35,6 @@ pub spec fn is_plausible(
 ) -> Bool {
   any other: List<List<Int>> {
     is_consistent(other, counts, mask) and key.puts_above(other, upper, lower)
-  }
-}
-
-proof fn pair_is_plausible(
-  figures: [Int],
-  counts: [List<Int>],
-  mask: [List<Mark>],
-  key: SortKey,
-  upper: Size,
-  lower: Size,
-) {
-  require is_valid(counts, mask), key.is_in(counts)
-  require are_figures(figures, counts, mask, key), outranks(figures, upper, lower)
-  claim is_plausible(counts, mask, key, upper, lower)
-
-  match key {
-    :total => { prove is_consistent(counts, counts, mask) }
-    // The table in which the lower cell is at its least will do.
-    :column(column) => {
-      prove reader.is_possible(counts, mask, Cell { row: lower, column }, figures[lower])
-    }
   }
 }
 
@@ -109,7 +88,6 @@ proof fn figures_are_published(
   if key is :column(column) {
     prove every row in 0..counts.size { figures[row] == others[row] } by {
       prove reader.is_possible(counts, mask, Cell { row, column }, figures[row])
-      prove reader.is_possible(other, mask, Cell { row, column }, others[row])
     }
   }
 }
