@@ -20,7 +20,7 @@ Dunes,0..2,41,17,0..2,60
 Elk Flat,28,115,46,9,198
 total,6176,17647,3926,493,28242
 ```
-The input's first row and first column are labels, which are printed as they are. It mustn't have totals or subtotals, since those can give a hidden cell away. A count that ends in `!` is already public, and one that ends in `?` is sensitive. Without `-ranges`, a hidden cell is printed as `x`. `-width N` asks for [wider ranges](#wider-ranges), and names each short cell on standard error.
+The input's first row and first column are labels, which are printed as they are. It mustn't have totals or subtotals, since those can give a hidden cell away. A count that ends in `!` is already public, and one that ends in `?` is sensitive. Without `-ranges`, a hidden cell is printed as `x`. `-width N` asks for [wider ranges](#wider-ranges), and names each short cell on standard error. `-by LABEL` lists the [largest rows first](#largest-first).
 
 ## Call it from Go
 Build the library as above. In your go.mod, write `require smallcounts v0.0.0` and `replace smallcounts => PATH/hosts/go`. Then import `"smallcounts"`:
@@ -71,9 +71,29 @@ fmt.Println(ranges[1][0], short) // A county of two can't give a width of 10.
 - A guarded cell's *goal* is the width that you ask for, or the width that it would have with every cell hidden, public ones too, if that's less. It's *short* if it ends up narrower than you asked.
 - A refusal is a `*WidthRefusal`, which adds the `GreatestWidth` that would be accepted, or 0 if none would. Besides what `Protect` refuses, it refuses a goal that needs a public cell.
 
+## Largest first
+`-by` takes a column's label, exactly as the header has it, or `total` for the rows' totals:
+
+```sh
+go run ./publish -by "under 18" -ranges < publish/counties.csv
+```
+```
+county,under 18,18 to 64,65 to 84,85 and over,total
+Alder,5210,14880,3120,410,23620
+Birch,840,2310,655,71,3876
+Cedar,96..98,301,88,1..3,488
+Elk Flat,28,115,46,9,198
+Dunes,0..2,41,17,0..2,60
+total,6176,17647,3926,493,28242
+```
+- Only the order of the rows changes, and those that tie keep the order of the file. A label that names no column of counts, or more than one, is an error.
+- **A hidden cell goes by the low end of its range,** with or without `-ranges`. If it went by its count, the rows above and below could give that away. So its row may be above one with a larger count, or below one with a smaller.
+- In Go, `OrderByColumn(counts, mask, column)` and `OrderByTotal(counts, mask)` return the row numbers in that order. A column that the table doesn't have is `ErrNoSuchColumn`. Protect the table first, and pass the mask that you'll publish, since any cell that it doesn't hide goes by its real count.
+
 ## What it doesn't protect against
 - **A reader who knows the method** and the threshold can rule out each table that would have led to another mask. With the rows 2 21 0, 33 12 2 and 6 19 0 and a threshold of 5, that reveals both 2s, though their ranges are 0 to 2. At a width of 1, it revealed a small count in 7% of 3,489 random 3 by 3 tables, and none in one of 254 by 18. We haven't measured other widths.
 - **A reader who knows more,** such as other tables of the same people. Keep a refusal's greatest width in the office too, since it's worked out from the hidden counts.
+- **Rows that were sorted beforehand** by a column with hidden cells. Their order tells a reader about those counts, and `-by` keeps it among ties. Give the rows in an order that isn't secret, such as by name.
 - **Small totals** are published, so a county of 2 people shows a total of 2.
 - **Narrow ranges.** The default is only two values, and a short cell may have no more at any width.
 - **A zero that everybody knows,** such as children in a prison, may be hidden to protect another cell unless you mark it public. In the first sample, a reader who knows that nobody in Dunes is 85 or over can work out all four cells.
@@ -84,12 +104,14 @@ An invented state of 254 counties by 101 ages takes about 12 ms, and a nation of
 
 With a threshold and width of 10, the state takes about 30 ms, and 3,144 counties by 18 ages 0.4 s. At a width of 100 they take 0.5 s and 2 s. Time goes by how many loops each cell needs, and not by the size of the numbers: a 30 by 30 table of counts up to 10^15 took under 0.1 s at each width that we tried, including the largest. But a large table is slow at a width that's far above its small counties' counts. At the largest width, 100 by 18 took 0.8 s and 254 by 18 took 18 s, and we stopped 254 by 101 after two minutes at a width of 1,000.
 
+On the state and the nation, ordering the rows adds too little time to measure.
+
 ## What's proved
 Here a *reader* knows the visible cells, the row and column totals, and that no count is negative. Someone who knows more, even just how this library chooses its cells, can sometimes work out a hidden count.
 
 Proved of the Stet library, for every table, threshold, width and mask:
 - Every call finishes, with an answer or one of the errors below. None stops on an overflow, a bad index or a check of its own.
-- Input is called malformed just when the rows are ragged, the mask has another shape, a count is negative, the total doesn't fit in an int64 or the threshold or the width is below 1. The error names a fault that the input really has, and for a negative count, a cell that holds one.
+- Input is called malformed just when the rows are ragged, the mask has another shape, a count is negative, the total doesn't fit in an int64, the threshold or the width is below 1, or the table lacks the column to order it by. The error names a fault that the input really has, and for a negative count, a cell that holds one.
 - Any other table is protected, unless no mask could protect it. Only then is it refused.
 - Once it's protected, every nonzero count below the threshold is hidden, each hidden cell has at least two possible values, and each guarded cell reaches its goal.
 - The short cells are just the guarded ones that are narrower than was asked, in reading order.
@@ -98,11 +120,13 @@ Proved of the Stet library, for every table, threshold, width and mask:
 - A refusal names the first small public count in reading order, or else the first cell that has to be hidden and that no mask gives two values, or else the first guarded cell whose goal needs a public one. Its reason is the right one for that cell.
 - A refused table would be accepted at every width from 1 to the greatest that the refusal gives, and at no other.
 - A reader has to allow every whole number in a range, and can rule out every other.
+- An order has each row once. It goes from largest to smallest by the rows' totals, or by the column's visible counts and the low ends of its hidden cells' ranges, and ties stay as they came. Asking for it can only read the counts and the mask.
+- An order tells a reader nothing new: with the same mask, every table that fits what's published gets the same one. Yet if a reader can tell which of two rows the real counts would put first, it does come first.
 
 Where the proofs stop:
 - They assume that memory doesn't run out, and take Stet's compiler and standard library on trust. They don't say how long a call takes.
 - They don't say that the mask is cheap, only that no part of it is spare.
-- They end at the library's three exports, so they don't cover any Go code.
+- They end at the library's four exports, so they don't cover any Go code.
 
 Every call of `Protect` or `ProtectToWidth` also looks over the ranges before it changes the mask, and would end with `ErrStopped` if a hidden cell had only one value. That's proved never to happen.
 
@@ -110,22 +134,24 @@ Only tested:
 - **The cost.** Each loop is the cheapest when it's chosen, and spare cells are given back dearest first. On small tables at a width of 1, the mask is compared with that of a plain version which lists every loop. It may not be the cheapest possible: over 200 random 3 by 4 tables, the added cells held 3.4% more people than the best masks' did, though a single table's can hold about twice as many. On three invented tables of 254 to 3,144 counties, two masks hide the fewest people possible, and the third is within 12%.
 - **The cost of wider ranges.** Over 200 random 3 by 4 tables of counts up to 99, less those refused, with a threshold of 10, the added cells held 3.9% more people than the best masks' did at a width of 10, 4.1% at 50 and 2.5% at 100. The worst single table's held 1.9 times as many.
 - **Protecting a result again,** at the same width or less, changes nothing.
-- **The Go package and its caller,** which test/hosts.sh builds and tests. On three invented tables of 254 counties, a reader written in Go, which shares no code with the library, works out every range again and checks that each added cell is needed. It also checks the ranges and goals of the state and the nation at a width of 10, which have to take under ten seconds each.
+- **The Go package and its caller,** which test/hosts.sh builds and tests. On three invented tables of 254 counties, a reader written in Go, which shares no code with the library, works out every range again and checks that each added cell is needed. It also checks the ranges and goals of the state and the nation at a width of 10, which have to take under ten seconds each. The order of both tables by each column is checked against that reader's ranges. That `-by` finds the right column, and changes nothing but the order, is only tested.
 
 The tests also compare the proved answers with those of a reader who tries every small table, in case a claim says the wrong thing.
 
 ## Files
 | File | What it has |
 |-|-|
-| smallcounts.stet | The three exports, and their claims |
+| smallcounts.stet | The four exports, and their claims |
 | grid.stet | Cells, marks and the checks on input |
 | links.stet | Loops of hidden cells |
 | goals.stet | The width that each cell needs |
 | spread.stet | The low and high tables that show a cell's width |
 | cheapest.stet, complement.stet | The choice of extra cells to hide |
 | audit.stet | The ranges |
+| order.stet | The order of the rows |
 | reader.stet | What a reader knows, in the terms that the claims use |
-| proofs/ | Why a cell can move just when it has a loop, why the searches miss none, why a goal's limit is right, and why the chosen cells are enough |
+| proofs/ | Why a cell can move just when it has a loop, why the searches miss none, why a goal's limit is right, why the chosen cells are enough, and why an order reveals nothing |
 | model.tests, cost.tests | The slow, plain versions that the tests compare with |
 | width.tests | The tests of protecting to a width |
+| row_order.tests | The tests of ordering the rows |
 | hosts/go/ | The Go package, with a small caller in publish/ |
