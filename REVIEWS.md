@@ -1,0 +1,29 @@
+# Reviews
+
+## 2027-01-08, at c8cf134
+One bug, which is of speed. No wrong mask, range, refusal or order was found.
+
+### What was tried
+- 200,000 random tables of up to 7 by 6 through the Go package, from 50 goroutines at once, with all four marks, many zeros and ties, and counts and widths up to int64's limit. A separate maximum-flow reader agreed on which are refused, and on every range, goal, short cell, greatest width and order. No added cell was spare, protecting again changed nothing, and memory didn't grow.
+- Empty, ragged, negative and overflowing tables, marks that don't exist, and columns out of range.
+- `publish` with the README's examples, odd and repeated labels, a byte-order mark, CR LF, its own output and a full disk. With `-by` on every column of two invented states, only the order changed.
+- About 70 timed runs of up to 3,144 by 101: sorted, transposed, sparse and tied tables, with public and sensitive cells, at many widths. `inventTable`, below, is in hosts/go/size_test.go.
+
+### Bugs
+1. **A nation whose small counties are hidden takes four minutes, at the default width.**
+   - **Input:** take `inventTable(3144, 101)`, mark every cell `Hidden` in the 1,772 counties of under 20,000 people, and call `Protect` with a threshold of 10. Or put `?` on those cells, and run `publish -threshold 10`.
+   - **Right:** the answer in seconds. NOTES.md says that a nation's counties matter, and withholding the counties below some size is an ordinary use of a mask. A few lines of Go, using the reader in reader_test.go, got all the same ranges for the finished mask in 0.9 s, by merging the other rows that hide the same columns.
+   - **Seen:** the right ranges, after 244 s and 251 s in `Protect`, and a table after 254 s in `publish`. The same counts take 0.9 s with no cell marked, and 17 s with every cell marked. With every tenth county marked they take 30 s, and with every second, 122 s. The README's hardest case is 62 s, with half of the counties hidden.
+
+### For the owner to decide
+Each of these was seen, and could hurt a user, though it breaks no rule. A slash separates rows, and the threshold is 5 unless another is given.
+1. **The list of short cells can give a count away.** With `-width 5`, `Ash,1,20 / Oak,0,30` and `Ash,0,21 / Oak,1,29` print the same table, but standard error names the county that has the 1. It would be natural to print that list as a footnote. The README didn't warn of this, and now does.
+2. **Two widths of one table give each other away.** `Ash,1,5,6 / Oak,20,9,9` prints `Ash,x,x,6,12`, and with `-width 7`, `Ash,x,5,x,12`. So an office that publishes again at a greater width, to be safer, reveals the 1, unless it first marks what it has shown as public.
+3. **`-by` can put a much smaller row first** (the open question in NOTES.md). By the first column, `Ash,2,9000 / Elm,9000,9000 / Fir,5!,5` lists Fir, Ash and then Elm. In `inventTable(254, 18)`, with a threshold and width of 10, a hidden 60 in column 16 comes below 103 smaller counts.
+4. **`-by` doesn't undo an earlier sort.** `Elm,30,50 / Oak,1,20 / Ash,0,10` was sorted by hand by its first column, and keeps that order. Oak and Ash are both 0..1, so Oak's place shows that it has the 1.
+5. **`publish` trusts a file's layout** (decided already). `Ash,2,0,2 / Oak,30,40,70 / Elm,50,60,110`, with "All ages" as the last column, prints `Ash,x,0,x,4`, which reveals the 2. A file with no header has its first row's small counts printed. Both exit with 0.
+6. **A reader who knows the method** (decided already). The README's example holds: of the three tables that fit, only the real one gets that mask.
+7. **Large widths are slow,** as the README says. With a threshold of 10, `inventTable(254, 101)` took 1.4 s at a width of 200, 27 s at 500 and 322 s at 1,000.
+
+### What the README calls proved
+Each rule has claims that cover it, but for one. "An order tells a reader nothing new" is proved only for a reader who already knows the order that the rows came in, and item 4 shows the difference. The README now says so.
