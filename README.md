@@ -92,7 +92,7 @@ total,6176,17647,3926,493,28242
 
 ## What it doesn't protect against
 - **A reader who knows the method** and the threshold can rule out each table that would have led to another mask. With the rows 2 21 0, 33 12 2 and 6 19 0 and a threshold of 5, that reveals both 2s, though their ranges are 0 to 2. At a width of 1, it revealed a small count in 7% of 3,489 random 3 by 3 tables, and none in one of 254 by 18. We haven't measured other widths.
-- **A reader who knows more,** such as other tables of the same people. Keep a refusal's greatest width in the office too, since it's worked out from the hidden counts.
+- **A reader who knows more,** such as other tables of the same people. Keep refusals and the list of short cells in the office too, since they're worked out from the hidden counts, and can give one away.
 - **Rows that were sorted beforehand** by a column with hidden cells. Their order tells a reader about those counts, and `-by` keeps it among ties. Give the rows in an order that isn't secret, such as by name.
 - **Small totals** are published, so a county of 2 people shows a total of 2.
 - **Narrow ranges.** The default is only two values, and a short cell may have no more at any width.
@@ -107,21 +107,25 @@ With a threshold and width of 10, the state takes about 30 ms, and 3,144 countie
 On the state and the nation, ordering the rows adds too little time to measure.
 
 ## What's proved
-Here a *reader* knows the visible cells, the row and column totals, and that no count is negative. Someone who knows more, even just how this library chooses its cells, can sometimes work out a hidden count.
+Here a *reader* knows the visible cells, the row and column totals, and that no count is negative. Someone who [knows more](#what-it-doesnt-protect-against) can sometimes work out a hidden count. It can be enough to know how this library chooses its cells, or which cells are short, or to have seen the same table with another mask.
 
 Proved of the Stet library, for every table, threshold, width and mask:
 - Every call finishes, with an answer or one of the errors below. None stops on an overflow, a bad index or a check of its own.
 - Input is called malformed just when the rows are ragged, the mask has another shape, a count is negative, the total doesn't fit in an int64, the threshold or the width is below 1, or the table lacks the column to order it by. The error names a fault that the input really has, and for a negative count, a cell that holds one.
-- Any other table is protected, unless no mask could protect it. Only then is it refused.
+- Any other table is protected, unless that can't be done by hiding more of its `Shown` cells. Only then is it refused.
 - Once it's protected, every nonzero count below the threshold is hidden, each hidden cell has at least two possible values, and each guarded cell reaches its goal.
 - The short cells are just the guarded ones that are narrower than was asked, in reading order.
 - Protecting only ever turns `Shown` cells into `Hidden` ones, and if it fails, the mask is untouched. It can only read the counts, so they and their totals never change.
 - No added cell can be spared. Showing any one or more of them again would leave a hidden cell with one value, or a guarded cell under its goal.
-- A refusal names the first small public count in reading order, or else the first cell that has to be hidden and that no mask gives two values, or else the first guarded cell whose goal needs a public one. Its reason is the right one for that cell.
+- A refusal names a cell, and gives the right reason for it. Going in reading order, that cell is:
+  1. the first small count that's marked public, or else
+  2. the first cell that has to be hidden but can't be given two values, or else
+  3. the first guarded cell that could reach its goal only if a public cell were hidden.
 - A refused table would be accepted at every width from 1 to the greatest that the refusal gives, and at no other.
-- A reader has to allow every whole number in a range, and can rule out every other.
+- Each range is exact: for all that a reader knows, the cell could hold any whole number in it, and no other.
 - An order has each row once. It goes from largest to smallest by the rows' totals, or by the column's visible counts and the low ends of its hidden cells' ranges, and ties stay as they came. Asking for it can only read the counts and the mask.
-- An order tells a reader nothing new: with the same mask, every table that fits what's published gets the same one. Yet if a reader can tell which of two rows the real counts would put first, it does come first.
+- An order depends only on what's published and on the order that the rows came in. So it tells a reader nothing new about the counts, unless you sorted the rows by hidden counts beforehand.
+- If a reader can already tell that one row's count is larger than another's, that row comes first, even if the counts are hidden.
 
 Where the proofs stop:
 - They assume that memory doesn't run out, and take Stet's compiler and standard library on trust. They don't say how long a call takes.
@@ -134,7 +138,7 @@ Only tested:
 - **The cost.** Each loop is the cheapest when it's chosen, and spare cells are given back dearest first. On small tables at a width of 1, the mask is compared with that of a plain version which lists every loop. It may not be the cheapest possible: over 200 random 3 by 4 tables, the added cells held 3.4% more people than the best masks' did, though a single table's can hold about twice as many. On three invented tables of 254 to 3,144 counties, two masks hide the fewest people possible, and the third is within 12%.
 - **The cost of wider ranges.** Over 200 random 3 by 4 tables of counts up to 99, less those refused, with a threshold of 10, the added cells held 3.9% more people than the best masks' did at a width of 10, 4.1% at 50 and 2.5% at 100. The worst single table's held 1.9 times as many.
 - **Protecting a result again,** at the same width or less, changes nothing.
-- **The Go package and its caller,** which test/hosts.sh builds and tests. On three invented tables of 254 counties, a reader written in Go, which shares no code with the library, works out every range again and checks that each added cell is needed. It also checks the ranges and goals of the state and the nation at a width of 10, which have to take under ten seconds each. The order of both tables by each column is checked against that reader's ranges. That `-by` finds the right column, and changes nothing but the order, is only tested.
+- **The Go package and its caller,** which test/hosts.sh builds and tests. On three invented tables of 254 counties, a reader written in Go, which shares no code with the library, works out every range again and checks that each added cell is needed. It also checks the ranges and goals of a state (254 by 101) and a nation (3,144 by 18) at a width of 10, which have to take under ten seconds each. The order of both tables by each column is checked against that reader's ranges. That `-by` finds the right column, and changes nothing but the order, is only tested.
 
 The tests also compare the proved answers with those of a reader who tries every small table, in case a claim says the wrong thing.
 
