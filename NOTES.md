@@ -1,7 +1,7 @@
 # Notes
 
 ## Open questions for the owner
-- **Where should a row go if its cell in the `-by` column is hidden?** Going by the real count would break rules 2 and 7. With the rows Ash 2 0, Elm 30 50 and Oak 30 40, Oak's first cell is hidden as 30 to 32. Listing Oak below Elm for its count would show that it's 30, and so that Ash's is 2. So a hidden cell goes by the low end of its range (rule 10), and its row may be above one with a larger count. The high end would be as safe, and so would putting those rows last.
+None.
 
 ## Rules that must always hold
 README.md says what *width*, *guarded*, *goal* and *short* mean.
@@ -16,14 +16,17 @@ README.md says what *width*, *guarded*, *goal* and *short* mean.
 9. No added cell is spare: showing any one or more of them again would break rule 2 or 8.
 10. The order of the rows tells a reader nothing new: tables that are published alike get the same order.
 11. An order has every row exactly once, and changes no count, mark or range.
+12. When `publish` prints a table, it names a row or column just when that has three or more hidden cells and all of them hold 1.
 
 ## Other rules
 The owner has decided these:
-- A reader knows the visible cells, the totals and that no count is negative. One who also knows the method isn't guarded against.
+- A reader knows the visible cells, the totals and that no count is negative. One who also knows the method isn't guarded against. Rows and columns of 1s get a warning (rule 12), and no other mask.
 - Small totals are published.
 - Two values are enough, unless the office asks for a greater width.
 - A zero may be hidden to protect another cell.
-- "Inexpensive" means few people hidden, and then few cells. The mask needn't be the cheapest.
+- "Inexpensive" means few people hidden, and then few cells. The mask needn't be the cheapest, or within any bound of it.
+- A row whose cell in the `-by` column is hidden goes by the low end of that cell's range.
+- A width doesn't settle where a range starts, so a wide range needn't include 0.
 - `publish` stays a sample, which trusts a file's layout.
 - A nation's counties are the largest table that matters. With a threshold and width of 10, invented tables of 254 by 101 and 3,144 by 18 each take under ten seconds. Huge widths and counts don't make a small table slow.
 
@@ -43,5 +46,6 @@ And the rest:
 - `publish` refuses a row or column named "total", "totals" or "grand total", in upper or lower case.
 - `publish` refuses a count that's marked with both `!` and `?`.
 - `publish` names each short cell on one line of standard error, with a space for any line break in its labels, and without its count. That changes neither the table nor the exit code.
+- The lines for rows and columns of 1s follow those for short cells: rows and then columns, each in the order of the file, even with `-by`. They too have a space for a line break, and change neither the table nor the exit code. A run that prints no table has none.
 - `publish` checks the label of `-by` after it reads the file and before it protects the table, so a bad label is reported ahead of a refusal. `-by ""` names a column whose label is empty.
 - A refusal's message gives the greatest width, unless that's 0.
