@@ -4,6 +4,8 @@ import (
 	"fmt"
 	"math"
 	"math/rand"
+	"os/exec"
+	"strings"
 	"sync"
 	"testing"
 )
@@ -80,6 +82,25 @@ func TestLargeMasksHideFewMorePeopleThanAnyMaskMust(t *testing.T) {
 			t.Errorf("%+v: the added cells hold %d people, and the bound is %d", test, added, least)
 		}
 	}
+}
+
+func TestPublishNamesTheRowsOfOnesInASparseState(t *testing.T) {
+	var file, messages strings.Builder
+	file.WriteString("county" + strings.Repeat(",age", 101))
+	for county, row := range inventTable(254, 101) {
+		fmt.Fprint(&file, "\n", county)
+		for _, count := range row {
+			fmt.Fprint(&file, ",", count/100)
+		}
+	}
+
+	command := exec.Command("go", "run", "./publish", "-threshold", "10", "-width", "10")
+	command.Stdin, command.Stderr = strings.NewReader(file.String()), &messages
+	if err := command.Run(); err != nil {
+		t.Fatal(err, &messages)
+	}
+	expectEqual(t, strings.Count(messages.String(), "may guess the hidden cells of row "), 37)
+	expectEqual(t, strings.Count(messages.String(), "may guess the hidden cells of column "), 0)
 }
 
 func TestGoroutinesMayShareATable(t *testing.T) {

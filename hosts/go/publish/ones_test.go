@@ -1,0 +1,65 @@
+package main
+
+import (
+	"io"
+	"strings"
+	"testing"
+)
+
+// guessLines gives the warnings for names such as "row Ash".
+func guessLines(names ...string) (lines string) {
+	for _, name := range names {
+		lines += "publish: a reader may guess the hidden cells of " + name + "\n"
+	}
+	return lines
+}
+
+func TestARowOfOnesIsNamedUntilItsZeroIsHiddenToo(t *testing.T) {
+	const input = "county,a,b,c,d\nAsh,1,1,1,0\nElm,4,3,4,20\nOak,30,40,50,60\n"
+	const top, bottom = "county,a,b,c,d,total\n", "Oak,30,40,50,60,180\ntotal,35,44,55,80,214\n"
+	expectRun(t, input, "", top+"Ash,x,x,x,0,3\nElm,x,x,x,20,31\n"+bottom, guessLines("row Ash"), 0)
+	expectRun(t, input, "-width 3 -ranges",
+		top+"Ash,0..3,0..3,0..3,0,3\nElm,2..5,1..4,2..5,20,31\n"+bottom, guessLines("row Ash"), 0)
+	expectRun(t, strings.Replace(input, ",0\n", ",0?\n", 1), "",
+		top+"Ash,x,x,x,x,3\nElm,x,x,x,x,31\n"+bottom, "", 0)
+}
+
+func TestRowsAreNamedBeforeColumnsInTheOrderOfTheFile(t *testing.T) {
+	expectRun(t, "county,a,b,c,d\nAsh,1,1,1,10\nElm,1,2,3,20\nOak,1,1,1,30\n", "-by total",
+		"county,a,b,c,d,total\nOak,x,x,x,30,33\nElm,x,x,x,20,26\nAsh,x,x,x,10,13\ntotal,3,4,5,60,72\n",
+		guessLines("row Ash", "row Oak", "column a"), 0)
+}
+
+func TestShortCellsAreNamedBeforeRowsOfOnes(t *testing.T) {
+	expectRun(t, "county,a,b,c\nAsh,1,1,1\nElm,30,40,50\n", "-width 5",
+		"county,a,b,c,total\nAsh,x,x,x,3\nElm,x,x,x,120\ntotal,31,41,51,123\n",
+		"publish: the totals keep Ash (a) narrower than was asked\n"+
+			"publish: the totals keep Ash (b) narrower than was asked\n"+
+			"publish: the totals keep Ash (c) narrower than was asked\n"+guessLines("row Ash"), 0)
+}
+
+func TestTwoOnesAreNotNamedAndNorAreCellsThatOnlyAverageOne(t *testing.T) {
+	expectRun(t, "county,a,b,c\nAsh,1,1,9\nElm,1,1,9\n", "",
+		"county,a,b,c,total\nAsh,x,x,9,11\nElm,x,x,9,11\ntotal,2,2,18,22\n", "", 0)
+	expectRun(t, "county,a,b,c\nAsh,0?,1,2\nElm,30,40,50\n", "",
+		"county,a,b,c,total\nAsh,x,x,x,3\nElm,x,x,x,120\ntotal,30,41,52,123\n", "", 0)
+}
+
+func TestARowOrColumnOfOnesTakesOneLineWhateverItsLabel(t *testing.T) {
+	_, messages, _ := runOn(t, ",\"85 and\nover\",b,c\n\"Ash\r\nFlat\",1,1,1\nElm,1,2,3\nOak,1,3,2\n")
+	if want := guessLines("row Ash Flat", "column 85 and over"); messages != want {
+		t.Errorf("got %q, want %q", messages, want)
+	}
+}
+
+func TestARunThatPrintsNoTableNamesNoRowOfOnes(t *testing.T) {
+	expectRun(t, ",a,b,c\nAsh,1?,1?,1?\n", "", "", "publish: can't protect Ash (a): the totals alone reveal it\n", 1)
+
+	_, closed := io.Pipe()
+	closed.Close()
+	var warnings strings.Builder
+	err := publish(strings.NewReader(",a,b,c\nAsh,1,1,1\nElm,9,9,9\n"), closed, &warnings, 5, 1, false, nil)
+	if err != io.ErrClosedPipe || warnings.Len() > 0 {
+		t.Errorf("got %v and %q", err, &warnings)
+	}
+}
