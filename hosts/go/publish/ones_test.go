@@ -1,7 +1,10 @@
 package main
 
 import (
+	"encoding/csv"
 	"io"
+	"math/rand"
+	"regexp"
 	"strings"
 	"testing"
 )
@@ -61,5 +64,58 @@ func TestARunThatPrintsNoTableNamesNoRowOfOnes(t *testing.T) {
 	err := publish(strings.NewReader(",a,b,c\nAsh,1,1,1\nElm,9,9,9\n"), closed, &warnings, 5, 1, false, nil)
 	if err != io.ErrClosedPipe || warnings.Len() > 0 {
 		t.Errorf("got %v and %q", err, &warnings)
+	}
+}
+
+// What's hidden is read back from the printed table, and what it holds from the file.
+func TestJustTheRowsAndColumnsThatHideThreeOrMoreOnesAndNothingElseAreNamed(t *testing.T) {
+	onlyOnes := regexp.MustCompile(`^(1\?? ){3,}$`)
+	random, timesNamed := rand.New(rand.NewSource(1)), map[string]int{}
+	for range 5000 {
+		records := drawRecords(random)
+		for _, record := range records[1:] {
+			for j := range record[1:] {
+				record[j+1] = pick(random, "1", "1", "1", "1", "1?", "1?", "0", "0?", "2", "30", "30?", "30!")
+			}
+		}
+		file, threshold, width := fileOf(records, ",", "\n"), 1+random.Int63n(4), 1+random.Int63n(4)
+		by := []*string{nil, &records[0][1]}[random.Intn(2)]
+		var output, warnings strings.Builder
+		_ = publish(strings.NewReader(file), &output, &warnings, threshold, width, false, by)
+
+		published, err := csv.NewReader(strings.NewReader(output.String())).ReadAll()
+		if err != nil {
+			t.Fatal(err)
+		}
+		var names []string
+		hidden := map[string]string{}
+		for _, record := range records[1:] {
+			names = append(names, "row "+record[0])
+			for _, line := range published {
+				for j, field := range line {
+					if line[0] == record[0] && field == "x" {
+						hidden["row "+record[0]] += record[j] + " "
+						hidden["column "+records[0][j]] += record[j] + " "
+					}
+				}
+			}
+		}
+		for _, label := range records[0][1:] {
+			names = append(names, "column "+label)
+		}
+
+		want := ""
+		for _, name := range names {
+			if onlyOnes.MatchString(hidden[name]) {
+				want += guessLines(name)
+				timesNamed[name]++
+			}
+		}
+		if before, isLast := strings.CutSuffix(warnings.String(), want); !isLast || strings.Contains(before, "guess") {
+			t.Fatalf("%q, threshold %d, width %d: got %q, want %q", file, threshold, width, &warnings, want)
+		}
+	}
+	if len(timesNamed) != 8 {
+		t.Errorf("some of the four rows and four columns were never named: %v", timesNamed)
 	}
 }
