@@ -20,7 +20,7 @@ Dunes,0..2,41,17,0..2,60
 Elk Flat,28,115,46,9,198
 total,6176,17647,3926,493,28242
 ```
-The input's first row and first column are labels, which are printed as they are. It mustn't have totals or subtotals, since those can give a hidden cell away. A count that ends in `!` is already public, and one that ends in `?` is sensitive. Without `-ranges`, a hidden cell is printed as `x`. `-width N` asks for [wider ranges](#wider-ranges), and names each short cell on standard error. `-by LABEL` lists the [largest rows first](#largest-first).
+The input's first row and first column are labels, which are printed as they are. It mustn't have totals or subtotals, since those can give a hidden cell away. A count that ends in `!` is already public, and one that ends in `?` is sensitive. Without `-ranges`, a hidden cell is printed as `x`. `-width N` asks for [wider ranges](#wider-ranges), and names each short cell on standard error. `-by LABEL` lists the [largest rows first](#largest-first). Standard error also names any [rows and columns of 1s](#rows-of-1s).
 
 ## Call it from Go
 Build the library as above. In your go.mod, write `require smallcounts v0.0.0` and `replace smallcounts => PATH/hosts/go`. Then import `"smallcounts"`:
@@ -90,9 +90,33 @@ total,6176,17647,3926,493,28242
 - **A hidden cell goes by the low end of its range,** with or without `-ranges`. If it went by its count, the rows above and below could give that away. So its row may be above one with a larger count, or below one with a smaller.
 - In Go, `OrderByColumn(counts, mask, column)` and `OrderByTotal(counts, mask)` return the row numbers in that order. A column that the table doesn't have is `ErrNoSuchColumn`. Protect the table first, and pass the mask that you'll publish, since any cell that it doesn't hide goes by its real count.
 
+## Rows of 1s
+A sparse table can give its 1s away, however large it is:
+
+```sh
+printf 'county,a,b,c,d\nAsh,1,1,1,0\nElm,4,3,4,20\nOak,30,40,50,60\n' | go run ./publish
+```
+```
+county,a,b,c,d,total
+Ash,x,x,x,0,3
+Elm,x,x,x,20,31
+Oak,30,40,50,60,180
+total,35,44,55,80,214
+```
+Ash has three people in three hidden cells, so anyone who sees that zeros are shown can guess 1 for each. In an invented sparse table of 254 counties by 101 ages, at a threshold and width of 10, that guess got 2,235 cells right and none wrong.
+
+So `publish` names each row and each column that has three or more hidden cells, if all of them hold 1. Sensitive cells count as hidden. The lines go to standard error, after any for short cells, and change neither the table nor the exit code. The Go package gives no such warning.
+```
+publish: a reader may guess the hidden cells of row Ash
+```
+- **A width doesn't cure it.** With `-width 3`, each of Ash's ranges is 0..3, and the guess is still right.
+- **The lines must stay in the office,** since each says just what its hidden cells hold.
+- **A table without them may still be guessed at.** A row that hides only two 1s gets no line, and nor does one that hides ten 1s and a 2.
+- **The remedy is to hide the zeros too, except in a row or column whose total is 0.** The total reveals those, so hiding one gets the table refused. Write `0?` in the file, or in Go mark the zeros `Hidden` or `Sensitive`. Ash is then printed as `Ash,x,x,x,x,3`. A row of 1s that has no zeros is still named.
+
 ## What it doesn't protect against
-- **A reader who knows the method** and the threshold can rule out each table that would have led to another mask. With the rows 2 21 0, 33 12 2 and 6 19 0 and a threshold of 5, that reveals both 2s, though their ranges are 0 to 2. At a width of 1, it revealed a small count in 7% of 3,489 random 3 by 3 tables, and none in one of 254 by 18. We haven't measured other widths.
-- **A reader who knows more,** such as other tables of the same people. Keep refusals and the list of short cells in the office too, since they're worked out from the hidden counts, and can give one away.
+- **A reader who knows the method** and the threshold can rule out each table that would have led to another mask. With the rows 2 21 0, 33 12 2 and 6 19 0 and a threshold of 5, that reveals both 2s, though their ranges are 0 to 2. At a width of 1, it revealed a small count in 7% of 3,489 random 3 by 3 tables. Large tables and wide ranges don't escape such a reader, who needs no program to guess a [row of 1s](#rows-of-1s).
+- **A reader who knows more,** such as other tables of the same people. Keep refusals, the list of short cells and the lines for rows of 1s in the office too, since they're worked out from the hidden counts, and can give one away.
 - **Rows that were sorted beforehand** by a column with hidden cells. Their order tells a reader about those counts, and `-by` keeps it among ties. Give the rows in an order that isn't secret, such as by name.
 - **Small totals** are published, so a county of 2 people shows a total of 2.
 - **Narrow ranges.** The default is only two values, and a short cell may have no more at any width.
@@ -138,7 +162,7 @@ Only tested:
 - **The cost.** Each loop is the cheapest when it's chosen, and spare cells are given back dearest first. On small tables at a width of 1, the mask is compared with that of a plain version which lists every loop. It may not be the cheapest possible: over 200 random 3 by 4 tables, the added cells held 3.4% more people than the best masks' did, though a single table's can hold about twice as many. On three invented tables of 254 to 3,144 counties, two masks hide the fewest people possible, and the third is within 12%.
 - **The cost of wider ranges.** Over 200 random 3 by 4 tables of counts up to 99, less those refused, with a threshold of 10, the added cells held 3.9% more people than the best masks' did at a width of 10, 4.1% at 50 and 2.5% at 100. The worst single table's held 1.9 times as many.
 - **Protecting a result again,** at the same width or less, changes nothing.
-- **The Go package and its caller,** which test/hosts.sh builds and tests. On three invented tables of 254 counties, a reader written in Go, which shares no code with the library, works out every range again and checks that each added cell is needed. It also checks the ranges and goals of a state (254 by 101) and a nation (3,144 by 18) at a width of 10, which have to take under ten seconds each. The order of both tables by each column is checked against that reader's ranges. That `-by` finds the right column, and changes nothing but the order, is only tested.
+- **The Go package and its caller,** which test/hosts.sh builds and tests. On three invented tables of 254 counties, a reader written in Go, which shares no code with the library, works out every range again and checks that each added cell is needed. It also checks the ranges and goals of a state (254 by 101) and a nation (3,144 by 18) at a width of 10, which have to take under ten seconds each. The order of both tables by each column is checked against that reader's ranges. That `-by` finds the right column, and changes nothing but the order, is only tested. So is which rows and columns of 1s are named.
 
 The tests also compare the proved answers with those of a reader who tries every small table, in case a claim says the wrong thing.
 

@@ -2,7 +2,8 @@
 // its small counts hidden.
 //
 // The first row and the first column are labels. A count that ends in "!" is already public, and one
-// that ends in "?" is sensitive.
+// that ends in "?" is sensitive. The warnings on standard error can give hidden counts away, so they
+// mustn't be published.
 package main
 
 import (
@@ -96,7 +97,39 @@ func publish(input io.Reader, output, warnings io.Writer, threshold, width int64
 		name := lineBreak.ReplaceAllString(t.cellName(cell.Row, cell.Column), " ")
 		fmt.Fprintf(warnings, "publish: the totals keep %s narrower than was asked\n", name)
 	}
+	for _, name := range t.guessable() {
+		fmt.Fprintf(warnings, "publish: a reader may guess the hidden cells of %s\n", lineBreak.ReplaceAllString(name, " "))
+	}
 	return nil
+}
+
+// guessable names the rows, and then the columns, that hide three or more 1s and nothing else. Zeros
+// are seldom hidden, so a reader who finds as many hidden people as cells will put one in each.
+func (t *table) guessable() (names []string) {
+	inRow, inColumn := make([][]int64, len(t.counts)), make([][]int64, len(t.header)-1)
+	for i, row := range t.counts {
+		for j, count := range row {
+			if t.mask[i][j].Hides() {
+				inRow[i], inColumn[j] = append(inRow[i], count), append(inColumn[j], count)
+			}
+		}
+	}
+
+	for i, hidden := range inRow {
+		if isGuessable(hidden) {
+			names = append(names, "row "+t.rowLabels[i])
+		}
+	}
+	for j, hidden := range inColumn {
+		if isGuessable(hidden) {
+			names = append(names, "column "+t.header[j+1])
+		}
+	}
+	return names
+}
+
+func isGuessable(hidden []int64) bool {
+	return len(hidden) >= 3 && slices.Min(hidden) == 1 && slices.Max(hidden) == 1
 }
 
 func (t *table) explain(refusal *smallcounts.WidthRefusal) error {
