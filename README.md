@@ -46,6 +46,7 @@ fmt.Println(mask[0][0] == smallcounts.Hidden, ranges[0][0])
 - A `Sensitive` cell is hidden and keeps its mark, so use `mark.Hides()` to decide what to leave out, and not `== Hidden`.
 - If no mask could protect the table, the error is a `*Refusal`, which names a cell and the reason.
 - `PossibleRanges(counts, mask)` audits any mask. A hidden cell whose `Low` equals its `High` can be worked out.
+- `go mod vendor` copies all that a build needs, including the library as you built it, for one kind of machine. Run it again whenever you rebuild the library.
 
 ## Wider ranges
 Two values may be too few: a range of 1 to 2 shows that somebody is there. `ProtectToWidth` asks for more:

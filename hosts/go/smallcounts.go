@@ -11,16 +11,17 @@ package smallcounts
 import "C"
 
 import (
-	_ "embed"
+	"embed"
 	"fmt"
 	"runtime"
 	"unsafe"
 )
 
-// Embedding the archive makes Go's build cache notice when it changes.
+// Go only knows of the files in lib because they're embedded. That makes `go mod vendor` copy them,
+// and the build cache notice when they change. The linker leaves this unused copy out.
 //
-//go:embed lib/libsmallcounts.a
-var _ string
+//go:embed lib
+var _ embed.FS
 
 // A Mark is what a mask says of one cell.
 type Mark uint8
