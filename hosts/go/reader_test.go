@@ -25,7 +25,7 @@ func newReader(counts [][]int64, mask [][]Mark) *reader {
 	}
 	for row := range counts {
 		for j, count := range counts[row] {
-			if column := r.height + j; mask[row][j] == Hidden {
+			if column := r.height + j; mask[row][j].Hides() {
 				r.neighbors[row] = append(r.neighbors[row], column)
 				r.neighbors[column] = append(r.neighbors[column], row)
 				r.room[row][column], r.room[column][row] = count, math.MaxInt64/2
@@ -94,7 +94,7 @@ func readRanges(counts [][]int64, mask [][]Mark) [][]Range {
 	for i, row := range counts {
 		for j, count := range row {
 			span := Range{count, count}
-			if mask[i][j] == Hidden {
+			if mask[i][j].Hides() {
 				span = r.rangeOf(i, j)
 			}
 			ranges[i] = append(ranges[i], span)

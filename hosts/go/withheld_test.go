@@ -3,6 +3,10 @@ package smallcounts
 // An office may withhold whole counties, which hides far more cells than the small counts do.
 
 import (
+	"cmp"
+	"fmt"
+	"math/rand"
+	"slices"
 	"testing"
 	"time"
 )
@@ -72,5 +76,38 @@ func TestANationWhoseSmallCountiesAreWithheld(t *testing.T) {
 		}
 		expectEqual(t, hidden, 182_232)
 		expectEqual(t, widths, 1_216_994_030)
+	}
+}
+
+func TestANationIsQuickAndExactWhicheverCountiesAreWithheld(t *testing.T) {
+	random := rand.New(rand.NewSource(1))
+	nation, smallestFirst := inventTable(3144, 101), inventTable(3144, 101)
+	slices.SortStableFunc(smallestFirst, func(a, b []int64) int { return cmp.Compare(population(a), population(b)) })
+	share, first := random.Float64(), random.Intn(len(nation))
+
+	for _, test := range []struct {
+		name       string
+		counts     [][]int64
+		isWithheld func(county int) bool
+	}{
+		{"the small ones", nation, func(county int) bool { return population(nation[county]) < 20_000 }},
+		{"every second", nation, func(county int) bool { return county%2 == 0 }},
+		{"every tenth", nation, func(county int) bool { return county%10 == 0 }},
+		{"a random share", nation, func(int) bool { return random.Float64() < share }},
+		{"the largest in order of size", smallestFirst, func(county int) bool { return county >= first }},
+	} {
+		mark, width := []Mark{Hidden, Sensitive}[random.Intn(2)], []int64{1, 10}[random.Intn(2)]
+		t.Run(fmt.Sprintf("%s, mark %d, width %d", test.name, mark, width), func(t *testing.T) {
+			mask := withhold(test.counts, mark, test.isWithheld)
+			ranges := protectAndAuditInTime(t, test.counts, width, mask)
+
+			// The independent reader is too slow to try every cell.
+			r := newReader(test.counts, mask)
+			for range 500 {
+				if i, j := random.Intn(3144), random.Intn(101); mask[i][j].Hides() {
+					expectEqual(t, ranges[i][j], r.rangeOf(i, j))
+				}
+			}
+		})
 	}
 }
