@@ -29,6 +29,7 @@ The owner has decided these:
 - A width doesn't settle where a range starts, so a wide range needn't include 0.
 - `publish` stays a sample, which trusts a file's layout.
 - A nation's counties are the largest table that matters. With a threshold and width of 10, invented tables of 254 by 101 and 3,144 by 18 each take under ten seconds. Huge widths and counts don't make a small table slow.
+- An invented nation of 3,144 by 101 takes under ten seconds at a width of 1 or 10 with its small counties wholly hidden, or every second county, or every tenth. So does an audit of the finished mask.
 
 And the rest:
 - A width below 1 is malformed input. A width of 1 gives the same mask as asking for none.

@@ -163,7 +163,7 @@ Only tested:
 - **The cost.** Each loop is the cheapest when it's chosen, and spare cells are given back dearest first. On small tables at a width of 1, the mask is compared with that of a plain version which lists every loop. It may not be the cheapest possible: over 200 random 3 by 4 tables, the added cells held 3.4% more people than the best masks' did, though a single table's can hold about twice as many. On three invented tables of 254 to 3,144 counties, two masks hide the fewest people possible, and the third is within 12%.
 - **The cost of wider ranges.** Over 200 random 3 by 4 tables of counts up to 99, less those refused, with a threshold of 10, the added cells held 3.9% more people than the best masks' did at a width of 10, 4.1% at 50 and 2.5% at 100. The worst single table's held 1.9 times as many.
 - **Protecting a result again,** at the same width or less, changes nothing.
-- **The Go package and its caller,** which test/hosts.sh builds and tests. On three invented tables of 254 counties, a reader written in Go, which shares no code with the library, works out every range again and checks that each added cell is needed. It also checks the ranges and goals of a state (254 by 101) and a nation (3,144 by 18) at a width of 10, which have to take under ten seconds each. The order of both tables by each column is checked against that reader's ranges. That `-by` finds the right column, and changes nothing but the order, is only tested. So is which rows and columns of 1s are named.
+- **The Go package and its caller,** which test/hosts.sh builds and tests. On three invented tables of 254 counties, a reader written in Go, which shares no code with the library, works out every range again and checks that each added cell is needed. It also checks the ranges and goals of a state (254 by 101) and a nation (3,144 by 18) at a width of 10, which have to take under ten seconds each. The order of both tables by each column is checked against that reader's ranges. A nation by 101 ages with whole counties hidden has to be protected in under ten seconds too, and audited in as long, and that reader checks a sample of its ranges. That `-by` finds the right column, and changes nothing but the order, is only tested. So is which rows and columns of 1s are named.
 
 The tests also compare the proved answers with those of a reader who tries every small table, in case a claim says the wrong thing.
 
@@ -177,9 +177,10 @@ The tests also compare the proved answers with those of a reader who tries every
 | spread.stet | The low and high tables that show a cell's width |
 | cheapest.stet, complement.stet | The choice of extra cells to hide |
 | audit.stet | The ranges |
+| twins.stet | The ranges of rows that hide the same columns as another |
 | order.stet | The order of the rows |
 | reader.stet | What a reader knows, in the terms that the claims use |
-| proofs/ | Why a cell can move just when it has a loop, why the searches miss none, why a goal's limit is right, why the chosen cells are enough, and why an order reveals nothing |
+| proofs/ | Why a cell can move just when it has a loop, why the searches miss none, why one row's ranges give its twins', why a goal's limit is right, why the chosen cells are enough, and why an order reveals nothing |
 | model.tests, cost.tests | The slow, plain versions that the tests compare with |
 | width.tests | The tests of protecting to a width |
 | row_order.tests | The tests of ordering the rows |

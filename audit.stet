@@ -3,8 +3,9 @@
 part proofs/loops
 
 import ./grid { Cell, Mark, is_hidden, is_valid, is_well_formed, same_shape, totals_fit, width_of }
-import ./links { Direction, Leg, Links, are_movable, goes_through, is_loop }
+import ./links { Direction, Leg, Links, are_movable, goes_through, is_loop, is_movable }
 import ./reader { column_total, count_at, count_in, is_consistent, is_inside, is_possible }
+import ./twins
 
 // Both ends are included.
 pub data Range { low: Int, high: Int }
@@ -27,6 +28,20 @@ pub spec fn are_exact(all: [List<Range>], counts: [List<Int>], mask: [List<Mark>
   }
 }
 
+pub spec fn is_exact_row(
+  in_row: [Range],
+  counts: [List<Int>],
+  mask: [List<Mark>],
+  row: Size,
+) -> Bool {
+  in_row.size == width_of(counts) and every cell: Cell {
+    if cell.row == row and cell.column < in_row.size {
+      in_row[cell.column].is_exact(counts, mask, cell)
+    }
+  }
+}
+
+// Exploring a row is slow, so that's done for just one of those that hide the same columns.
 pub fn ranges(counts: [List<Int>], mask: [List<Mark>]) -> List<List<Range>> {
   proved require is_valid(counts, mask)
   claim never panics
@@ -36,21 +51,17 @@ pub fn ranges(counts: [List<Int>], mask: [List<Mark>]) -> List<List<Range>> {
   links = Links.new(mask)
 
   // Any table that fits what's published gives the same ranges, so the guess is never reset.
-  var guess = copy counts, all = List<List<Range>>()
-  for row in 0..counts.size {
-    invariant all.size == row and every done in all { done.size == width_of(counts) }
-    invariant every cell: Cell {
-      if is_inside(all, cell) { all[cell.row][cell.column].is_exact(counts, mask, cell) }
+  var guess = copy counts, explored = Map<Size, List<Range>>(), all = List<List<Range>>()
+  for row, leader in twins.leaders(counts, mask) {
+    invariant is_consistent(guess, counts, mask) and all.size == row
+    invariant every done, in_row in explored { is_exact_row(in_row, counts, mask, done) }
+    invariant every done, in_row in all { is_exact_row(in_row, counts, mask, done) }
+
+    if not explored.has(leader) {
+      explored[leader] = explore_row(edit guess, links, leader, proof_only(counts))
     }
 
-    var in_row = List<Range>()
-    for column in 0..counts[row].size {
-      invariant is_consistent(guess, counts, mask) and in_row.size == column
-
-      in_row.push(explore(edit guess, links, Cell { row, column }, proof_only(counts)))
-    }
-
-    all.push(in_row)
+    all.push(twins.follow(counts, mask, row, leader, explored[leader]))
   }
 
   all
@@ -139,6 +150,29 @@ pub fn is_exposed(counts: [List<Int>], mask: [List<Mark>], cell: Cell) -> Bool {
   range = explore(edit guess, Links.new(mask), cell, proof_only(counts))
 
   not range.has_two_values()
+}
+
+fn explore_row(
+  edit guess: List<List<Int>>,
+  links: Links,
+  row: Size,
+  counts: ProofOnly<List<List<Int>>>,
+) -> List<Range> {
+  proved require is_valid(counts, links.mask) and row < counts.size
+  proved require is_consistent(guess, counts, links.mask)
+  claim never panics
+  claim terminates
+  claim is_consistent(guess, counts, links.mask)
+  claim is_exact_row(result, counts, links.mask, row)
+
+  var in_row = List<Range>()
+  for column in 0..links.mask[row].size {
+    invariant is_consistent(guess, counts, links.mask) and in_row.size == column
+
+    in_row.push(explore(edit guess, links, Cell { row, column }, counts))
+  }
+
+  in_row
 }
 
 fn explore(

@@ -89,7 +89,7 @@ spec fn only_if(condition: Bool, amount: Int) -> Int {
   if condition { amount } else { 0 }
 }
 
-proof fn totals_by_index(counts: [List<Int>]) {
+pub proof fn totals_by_index(counts: [List<Int>]) {
   require same_shape(counts, counts)
   claim every row in 0..counts.size {
     range_list(0, width_of(counts)).sum(column => count_in(counts, row, column))
@@ -209,12 +209,12 @@ spec fn inside_sum(
   range_list(0, width).sum(column => only_if(has_column(column), amount(row, column)))
 }
 
-proof fn term_within_sum(size: Int, term: fn(Int) -> Int, at: Int) {
+pub proof fn term_within_sum(size: Int, term: fn(Int) -> Int, at: Int) {
   require 0 <= at < size, every index in 0..size { term(index) >= 0 }
   claim term(at) <= range_list(0, size).sum(term)
 }
 
-proof fn sum_of_differences(
+pub proof fn sum_of_differences(
   size: Int,
   a: fn(Int) -> Int,
   b: fn(Int) -> Int,

@@ -56,3 +56,34 @@ fn shifted(
   shift(edit other, legs, amount, proof_only(mask), proof_only(cell))
   other
 }
+
+// Passes one person between two cells of a column, and one back in another column. It never runs.
+pub fn traded(
+  counts: [List<Int>],
+  mask: [List<Mark>],
+  from: Cell,
+  to: Cell,
+  column: Size,
+) -> List<List<Int>> {
+  proved require is_valid(counts, mask)
+  proved require from.row != to.row and from.column == to.column and column != to.column
+  proved require is_movable(counts, mask, from.row, from.column, :down)
+    and is_hidden(mask, from.row, column)
+  proved require is_movable(counts, mask, to.row, column, :down)
+    and is_hidden(mask, to.row, to.column)
+  claim never panics
+  claim terminates
+  claim is_consistent(result, counts, mask)
+  claim count_at(result, from) == count_at(counts, from) - 1
+  claim count_at(result, to) == count_at(counts, to) + 1
+
+  var other = copy counts
+  move_along(
+    edit other,
+    Leg { row: from.row, entry: from.column, exit: column },
+    1,
+    proof_only(mask),
+  )
+  move_along(edit other, Leg { row: to.row, entry: column, exit: to.column }, 1, proof_only(mask))
+  other
+}
