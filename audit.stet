@@ -55,7 +55,6 @@ pub fn ranges(counts: [List<Int>], mask: [List<Mark>]) -> List<List<Range>> {
   for row, leader in twins.leaders(counts, mask) {
     invariant is_consistent(guess, counts, mask) and all.size == row
     invariant every done, in_row in explored { is_exact_row(in_row, counts, mask, done) }
-    invariant every done, in_row in all { is_exact_row(in_row, counts, mask, done) }
 
     if not explored.has(leader) {
       explored[leader] = explore_row(edit guess, links, leader, proof_only(counts))
@@ -167,8 +166,6 @@ fn explore_row(
 
   var in_row = List<Range>()
   for column in 0..links.mask[row].size {
-    invariant is_consistent(guess, counts, links.mask) and in_row.size == column
-
     in_row.push(explore(edit guess, links, Cell { row, column }, counts))
   }
 

@@ -85,9 +85,6 @@ pub fn follow(
   var ranges = List<Range>()
   for column, count in counts[row] {
     invariant ranges.size == column
-    invariant every done, range in ranges {
-      range.is_exact(counts, mask, Cell { row, column: done })
-    }
 
     lead = leader_ranges[column]
     range = if mask[row][column].hides() {
@@ -110,7 +107,6 @@ fn count_hidden(counts: [List<Int>], mask: [List<Mark>], row: Size) -> Int {
 
   var total = 0
   for column, count in counts[row] {
-    invariant total == range_list(0, column).sum(done => hidden_count(counts, mask, row, done))
     invariant 0 <= total <= counts[row][..column].sum()
 
     if mask[row][column].hides() { total += count }

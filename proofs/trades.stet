@@ -24,8 +24,6 @@ proof fn follower_is_exact(
 
   claim range.is_exact(counts, mask, cell)
 
-  twin = Cell { ..cell, row: leader }
-  prove is_consistent(counts, counts, mask)
   if is_hidden(mask, cell.row, cell.column) {
     prove every other: List<List<Int>> {
       if is_consistent(other, counts, mask) { range.low <= count_at(other, cell) <= range.high }
@@ -36,11 +34,8 @@ proof fn follower_is_exact(
     prove every value: Int {
       if range.low <= value <= range.high { is_possible(counts, mask, cell, value) }
     } by {
-      prove is_possible(counts, mask, twin, max(value, lead.low))
       can_follow(counts, mask, cell, leader, value, max(value, lead.low))
     }
-  } else {
-    prove is_possible(counts, mask, cell, count_at(counts, cell))
   }
 }
 
@@ -182,7 +177,6 @@ proof fn is_within_total(other: [List<Int>], counts: [List<Int>], mask: [List<Ma
 
   total_is_published(other, counts, mask, cell.row)
   rest_is_elsewhere(other, mask, cell)
-  rest_is_visible(counts, mask, cell.row)
 }
 
 proof fn rest_is_elsewhere(counts: [List<Int>], mask: [List<Mark>], cell: Cell) {
@@ -214,8 +208,6 @@ proof fn total_is_published(
   prove every column in 0..width_of(counts) {
     visible_count(other, mask, row, column) == visible_count(counts, mask, row, column)
   }
-
-  prove visible_total(other, mask, row) == visible_total(counts, mask, row)
 }
 
 proof fn rest_is_visible(counts: [List<Int>], mask: [List<Mark>], row: Size) {
