@@ -124,6 +124,11 @@ publish: a reader may guess the hidden cells of row Ash
 - **A zero that everybody knows,** such as children in a prison, may be hidden to protect another cell unless you mark it public. In the first sample, a reader who knows that nobody in Dunes is 85 or over can work out all four cells.
 - **A file with the wrong layout.** `publish` is a sample, and trusts it. If the header or the column of names is missing, the counts there are printed as labels. A total under a name such as "All ages" is taken for counts, and can give hidden cells away.
 
+## The cost has no bound
+Loops are chosen for one cell at a time, so a mask can hide far more people than the best one would, and no bound is promised. Take the row 9000 8000 200 30, and then 253 rows of 500 100 0 2, with a threshold of 5. Every 100 is hidden, which adds 25,300 people. Hiding the last two columns would add only 230.
+
+The office can hide cheaper cells itself beforehand, since a loop through hidden cells costs nothing. With the third column and the 30 marked sensitive, just the last two columns are hidden, and each 2 is 0..2.
+
 ## Speed
 An invented state of 254 counties by 101 ages takes about 12 ms, and a nation of 3,144 counties 0.6 s and 45 MB. The hardest tables that we tried at those sizes took 0.4 s and, with half of the nation's counties wholly hidden, 62 s. Taller tables slow down quickly: with 18 columns, 20,000 rows take 7 s, and 85,000 over three minutes.
 
@@ -160,8 +165,8 @@ Where the proofs stop:
 Every call of `Protect` or `ProtectToWidth` also looks over the ranges before it changes the mask, and would end with `ErrStopped` if a hidden cell had only one value. That's proved never to happen.
 
 Only tested:
-- **The cost.** Each loop is the cheapest when it's chosen, and spare cells are given back dearest first. On small tables at a width of 1, the mask is compared with that of a plain version which lists every loop. It may not be the cheapest possible: over 200 random 3 by 4 tables, the added cells held 3.4% more people than the best masks' did, though a single table's can hold about twice as many. On three invented tables of 254 to 3,144 counties, two masks hide the fewest people possible, and the third is within 12%.
-- **The cost of wider ranges.** Over 200 random 3 by 4 tables of counts up to 99, less those refused, with a threshold of 10, the added cells held 3.9% more people than the best masks' did at a width of 10, 4.1% at 50 and 2.5% at 100. The worst single table's held 1.9 times as many.
+- **The cost.** Each loop is the cheapest when it's chosen, and spare cells are given back dearest first. On small tables at a width of 1, the mask is compared with that of a plain version which lists every loop. It may not be the cheapest possible: over 200 random 3 by 4 tables, the added cells held 3.4% more people than the best masks' did. That's only what was measured, and [no bound is promised](#the-cost-has-no-bound). On three invented tables of 254 to 3,144 counties, two masks hide the fewest people possible, and the third is within 12%.
+- **The cost of wider ranges.** Over 200 random 3 by 4 tables of counts up to 99, less those refused, with a threshold of 10, the added cells held 3.9% more people than the best masks' did at a width of 10, 4.1% at 50 and 2.5% at 100. The worst of those tables' held 1.9 times as many, which isn't a bound either.
 - **Protecting a result again,** at the same width or less, changes nothing.
 - **The Go package and its caller,** which test/hosts.sh builds and tests. On three invented tables of 254 counties, a reader written in Go, which shares no code with the library, works out every range again and checks that each added cell is needed. It also checks the ranges and goals of a state (254 by 101) and a nation (3,144 by 18) at a width of 10, which have to take under ten seconds each. The order of both tables by each column is checked against that reader's ranges. A nation by 101 ages with whole counties hidden has to be protected in under ten seconds too, and audited in as long, and that reader checks a sample of its ranges. That `-by` finds the right column, and changes nothing but the order, is only tested. So is which rows and columns of 1s are named.
 

@@ -14,6 +14,20 @@ test "of two cells that can't both be spared, the dearer is given back" {
   expect mask == mask_of("xx. x.x xxx")
 }
 
+test "a mask may be far dearer than the best, unless the office hides cheaper cells first" {
+  var counts: List<List<Int>> = [[9000, 8000, 200, 30]]
+  counts.grow_by(253, [500, 100, 0, 2])
+
+  var mask = mask_of(".... ".repeat(254))
+  _ = protect(counts, 5, edit mask)
+  expect mask == mask_of("...." + " .x.x".repeat(253))
+
+  mask = mask_of("..??" + " ..?.".repeat(253))
+  ranges = protect(counts, 5, edit mask)
+  expect mask == mask_of("..??" + " ..?x".repeat(253))
+  expect ranges[1..].all(row => row[3].low == 0 and row[3].high == 2)
+}
+
 test "the mask is the one that a plain version of the rule gives" (seed: u64) {
   var rng = random.new(seed)
   for _ in 0..4 {
