@@ -49,7 +49,7 @@ fmt.Println(mask[0][0] == smallcounts.Hidden, ranges[0][0])
 - `go mod vendor` copies all that a build needs, including the library as you built it, for one kind of machine. Run it again whenever you rebuild the library.
 
 ## Wider ranges
-Two values may be too few: a range of 1 to 2 shows that somebody is there. `ProtectToWidth` asks for more:
+Two values may be too few: a range of 1 to 2 all but gives the count. `ProtectToWidth` asks for more:
 
 ```go
 counts := [][]int64{
@@ -68,6 +68,7 @@ fmt.Println(ranges[1][0], short) // A county of two can't give a width of 10.
 // Output: {21 52} [{0 0}]
 ```
 - A range's *width* is its high end minus its low end. A width of 1 gives the same mask as `Protect`.
+- **A width doesn't settle where a range starts, so it needn't include 0,** and may still show that somebody is there. With the rows 4 20 50, 30 0 50 and 60 70 80, a threshold of 5 and a width of 10, the 4 is published as 4..24.
 - A cell is *guarded* if its count is small or it's marked `Sensitive`. Every other hidden cell needs only two values.
 - A guarded cell's *goal* is the width that you ask for, or the width that it would have with every cell hidden, public ones too, if that's less. It's *short* if it ends up narrower than you asked.
 - A refusal is a `*WidthRefusal`, which adds the `GreatestWidth` that would be accepted, or 0 if none would. Besides what `Protect` refuses, it refuses a goal that needs a public cell.
@@ -120,7 +121,7 @@ publish: a reader may guess the hidden cells of row Ash
 - **A reader who knows more,** such as other tables of the same people. Keep refusals, the list of short cells and the lines for rows of 1s in the office too, since they're worked out from the hidden counts, and can give one away.
 - **Rows that were sorted beforehand** by a column with hidden cells. Their order tells a reader about those counts, and `-by` keeps it among ties. Give the rows in an order that isn't secret, such as by name.
 - **Small totals** are published, so a county of 2 people shows a total of 2.
-- **Narrow ranges.** The default is only two values, and a short cell may have no more at any width.
+- **Narrow ranges.** The default is only two values, and a short cell may have no more at any width. Even a wide range needn't include 0.
 - **A zero that everybody knows,** such as children in a prison, may be hidden to protect another cell unless you mark it public. In the first sample, a reader who knows that nobody in Dunes is 85 or over can work out all four cells.
 - **A file with the wrong layout.** `publish` is a sample, and trusts it. If the header or the column of names is missing, the counts there are printed as labels. A total under a name such as "All ages" is taken for counts, and can give hidden cells away.
 

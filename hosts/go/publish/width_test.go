@@ -59,3 +59,8 @@ func TestTheWidthIsDecimalAndAtLeastOne(t *testing.T) {
 func TestTheDefaultWidthIsOne(t *testing.T) {
 	expectRun(t, ",a,b\nAsh,1,0\nOak,9,9\n", "", ",a,b,total\nAsh,x,x,1\nOak,x,x,18\ntotal,10,9,19\n", "", 0)
 }
+
+func TestAWideRangeNeedNotIncludeZero(t *testing.T) {
+	expectRun(t, "county,a,b,c\nAsh,4,20,50\nOak,30,0,50\nElm,60,70,80\n", "-width 10 -ranges",
+		"county,a,b,c,total\nAsh,4..24,0..20,50,74\nOak,10..30,0..20,50,80\nElm,60,70,80,210\ntotal,94,90,180,364\n", "", 0)
+}
