@@ -131,9 +131,13 @@ Loops are chosen for one cell at a time, so a mask can hide far more people than
 The office can hide cheaper cells itself beforehand, since a loop through hidden cells costs nothing. With the third column and the 30 marked sensitive, just the last two columns are hidden, and each 2 is 0..2.
 
 ## Speed
-An invented state of 254 counties by 101 ages takes about 12 ms, and a nation of 3,144 counties 0.6 s and 45 MB. The hardest tables that we tried at those sizes took 0.4 s and, with half of the nation's counties wholly hidden, 62 s. Taller tables slow down quickly: with 18 columns, 20,000 rows take 7 s, and 85,000 over three minutes.
+These times are for a threshold of 10, on a machine where a run can take nearly twice as long as the one before.
 
-With a threshold and width of 10, the state takes about 30 ms, and 3,144 counties by 18 ages 0.4 s. At a width of 100 they take 0.5 s and 2 s. Time goes by how many loops each cell needs, and not by the size of the numbers: a 30 by 30 table of counts up to 10^15 took under 0.1 s at each width that we tried, including the largest. But a large table is slow at a width that's far above its small counties' counts. At the largest width, 100 by 18 took 0.8 s and 254 by 18 took 18 s, and we stopped 254 by 101 after two minutes at a width of 1,000.
+An invented state of 254 counties by 101 ages takes about 15 ms, and a nation of 3,144 counties 0.7 s and 30 MB. Taller tables slow down quickly: with 18 columns, 20,000 rows take about 20 s, and 85,000 over ten minutes.
+
+Withholding whole counties adds little, since rows that hide the same columns share their work. At a width of 1 or 10, the nation takes about 1.2 s with its 1,772 counties of under 20,000 people wholly hidden, 1.5 s with every second county, 1 s with every tenth, and 4 s with all of them. An audit of the finished mask takes no longer. But many rows that are mostly hidden, each in different columns, are still slow. Hiding all but the zeros of those small counties took 20 s, and hiding all but a scattered 2% of their larger counts, which were public, took three minutes.
+
+At a width of 10, the state takes about 20 ms, and 3,144 counties by 18 ages 0.3 s. At a width of 100 they take 0.3 s and 1.2 s. Time goes by how many loops each cell needs, and not by the size of the numbers: a 30 by 30 table of counts up to 10^15 took under 0.1 s at each width that we tried, including the largest. But a large table is slow at a width that's far above its small counties' counts. At the largest width, 100 by 18 took 0.3 s and 254 by 18 took 11 s, and 254 by 101 took over seven minutes at a width of 1,000.
 
 On the state and the nation, ordering the rows adds too little time to measure.
 
