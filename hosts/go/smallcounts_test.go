@@ -152,3 +152,19 @@ func TestMaskRowsMayAdjoinButNotOverlap(t *testing.T) {
 	expectEqual(t, err, nil)
 	expectEqual(t, marks, maskOf("xxxx")[0])
 }
+
+func TestOnlyCallsThatEditTheMaskMindIfItsRowsOverlap(t *testing.T) {
+	counts, marks := [][]int64{{2, 9}, {7, 1}}, []Mark{Hidden, Hidden}
+	mask := [][]Mark{marks, marks}
+
+	_, err := Protect(counts, 5, mask)
+	expectEqual(t, err, ErrMaskRowsOverlap)
+
+	ranges, err := PossibleRanges(counts, mask)
+	expectEqual(t, err, nil)
+	expectEqual(t, ranges, [][]Range{{{1, 9}, {2, 10}}, {{0, 8}, {0, 8}}})
+
+	order, err := OrderByColumn(counts, mask, 0)
+	expectEqual(t, err, nil)
+	expectEqual(t, order, []int{0, 1})
+}

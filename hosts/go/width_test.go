@@ -67,6 +67,21 @@ func TestAWidthRefusalIsARefusalWithTheGreatestWidth(t *testing.T) {
 	expectEqual(t, found, &refusal)
 }
 
+func TestOnlyProtectToWidthGivesAWidthRefusal(t *testing.T) {
+	const want = "can't protect row 0, column 1: the totals alone reveal it"
+	counts := [][]int64{{9, 2}}
+	var refusal *WidthRefusal
+
+	_, err := Protect(counts, 5, NewMask(counts))
+	expectEqual(t, err.Error(), want)
+	expectEqual(t, errors.As(err, &refusal), false)
+
+	_, _, err = ProtectToWidth(counts, 5, 1, NewMask(counts))
+	expectEqual(t, err.Error(), want)
+	expectEqual(t, errors.As(err, &refusal), true)
+	expectEqual(t, refusal.GreatestWidth, 0)
+}
+
 // goalsOf gives each small count's goal for a threshold of 10. With every cell hidden, a cell can
 // move by the least of its row, its column, the other rows and the other columns.
 func goalsOf(counts [][]int64, width int64) map[Cell]int64 {

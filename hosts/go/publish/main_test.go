@@ -53,6 +53,11 @@ func TestPrintsNothingAfterAnError(t *testing.T) {
 	}
 }
 
+func TestAHiddenZeroInAColumnOfZerosIsRefused(t *testing.T) {
+	expectRun(t, "county,a,b,c,d\nAsh,1,1,1,0?\nElm,4,3,4,0\n", "", "",
+		"publish: can't protect Ash (d): the totals alone reveal it\n", 1)
+}
+
 func TestRowsAreNotPrintedAsLabels(t *testing.T) {
 	const noRows = "expected rows of counts below the header, on lines that end in LF or CR LF"
 	expectRefused(t, ",young,old\rAsh,9,2\rOak,9,9\r", noRows)

@@ -33,6 +33,11 @@ func TestRowsAreNamedBeforeColumnsInTheOrderOfTheFile(t *testing.T) {
 		guessLines("row Ash", "row Oak", "column a"), 0)
 }
 
+func TestRowsOfOnesAreNamedEvenIfNoCountIsSmall(t *testing.T) {
+	expectRun(t, "county,a,b,c\nAsh,1?,1?,1?\nElm,1,1,1\n", "-threshold 1",
+		"county,a,b,c,total\nAsh,x,x,x,3\nElm,x,x,x,3\ntotal,2,2,2,6\n", guessLines("row Ash", "row Elm"), 0)
+}
+
 func TestShortCellsAreNamedBeforeRowsOfOnes(t *testing.T) {
 	expectRun(t, "county,a,b,c\nAsh,1,1,1\nElm,30,40,50\n", "-width 5",
 		"county,a,b,c,total\nAsh,x,x,x,3\nElm,x,x,x,120\ntotal,31,41,51,123\n",

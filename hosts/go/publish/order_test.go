@@ -68,6 +68,12 @@ func TestABadLabelIsReportedAheadOfARefusal(t *testing.T) {
 		"publish: no column of counts is labeled \"middle\"\n", 1)
 }
 
+func TestABadLabelIsReportedAheadOfABadThreshold(t *testing.T) {
+	const input = "county,a,b,c\nAsh,1?,1?,1?\nElm,1,1,1\n"
+	expectRun(t, input, "-threshold 0", "", "publish: the threshold is below 1\n", 1)
+	expectRun(t, input, "-threshold 0 -by d", "", "publish: no column of counts is labeled \"d\"\n", 1)
+}
+
 func TestALabelMayBeEmptyOrTheSameAsTheCorner(t *testing.T) {
 	expectRun(t, ",a,a,\nAsh,9,9,5\nOak,5,5,6\n", "-by=",
 		",a,a,,total\nOak,5,5,6,16\nAsh,9,9,5,23\ntotal,14,14,11,39\n", "", 0)
@@ -78,6 +84,44 @@ func TestARowsPlaceDoesNotGiveAHiddenCountAway(t *testing.T) {
 	const want = ",young,old,total\nElm,30,50,80\nOak,x,x,70\nAsh,x,x,2\ntotal,62,90,152\n"
 	expectRun(t, ",young,old\nAsh,2,0\nElm,30,50\nOak,30,40\n", "-by young", want, "", 0)
 	expectRun(t, ",young,old\nAsh,1,1\nElm,30,50\nOak,31,39\n", "-by young", want, "", 0)
+}
+
+func TestHiddenCellsGoByTheLowEndsThatTheWidthGivesThem(t *testing.T) {
+	const input = "county,a,b\nAsh,6?,1?\nElm,40?,3?\nOak,50,60\nFir,12?,0?\n"
+	expectRun(t, input, "-width 4 -ranges -by a", `county,a,b,total
+Oak,50,60,110
+Elm,39..43,0..4,43
+Fir,8..12,0..4,12
+Ash,3..7,0..4,7
+total,108,64,172
+`, "", 0)
+
+	// This width has to hide Oak too, and then the others tie.
+	expectRun(t, input, "-width 5 -ranges -by a", `county,a,b,total
+Oak,46..108,2..64,110
+Ash,0..7,0..7,7
+Elm,0..43,0..43,43
+Fir,0..12,0..12,12
+total,108,64,172
+`, "", 0)
+}
+
+func TestALargeHiddenCountMayComeBelowASmallerOne(t *testing.T) {
+	const input = "county,a,b\nAsh,2,9000\nElm,9000,9000\nFir,5!,5\n"
+	const top, bottom = "county,a,b,total\n", "total,9007,18005,27012\n"
+	const ash, elm, fir = "Ash,x,x,9002\n", "Elm,x,x,18000\n", "Fir,5,5,10\n"
+	expectRun(t, input, "-by a", top+fir+ash+elm+bottom, "", 0)
+	expectRun(t, input, "-by b", top+elm+fir+ash+bottom, "", 0)
+	expectRun(t, input, "-ranges",
+		top+"Ash,0..9002,0..9002,9002\nElm,0..9002,8998..18000,18000\n"+fir+bottom, "", 0)
+}
+
+func TestTheTotalMayBeAsLargeAsAnInt64AndNoLarger(t *testing.T) {
+	const most = "9223372036854775807"
+	expectRun(t, "county,a,b\nAsh,0,0\nElm,"+most+",0\n", "-by total",
+		"county,a,b,total\nElm,"+most+",0,"+most+"\nAsh,0,0,0\ntotal,"+most+",0,"+most+"\n", "", 0)
+	expectRun(t, "county,a,b\nAsh,0,5\nElm,"+most+",0\n", "-by total", "",
+		"publish: the table's total doesn't fit in an int64\n", 1)
 }
 
 func TestOnlyTheOrderOfTheRowsChanges(t *testing.T) {
