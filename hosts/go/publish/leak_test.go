@@ -40,7 +40,7 @@ func fileOf(records [][]string, separator, lineEnd string) (file string) {
 // printed is empty if the file is refused.
 func printed(file string, threshold int64, showRanges bool) string {
 	var output strings.Builder
-	_ = publish(strings.NewReader(file), &output, io.Discard, threshold, 1, showRanges, nil)
+	_ = publish(strings.NewReader(file), &output, io.Discard, options{threshold: threshold, width: 1, showRanges: showRanges})
 	return output.String()
 }
 

@@ -28,13 +28,30 @@ type table struct {
 	mask      [][]smallcounts.Mark
 }
 
+// options holds what the command line asks for.
+type options struct {
+	threshold, width int64
+	showRanges       bool
+	by               *string // It's nil without -by, since a column's label may be empty.
+}
+
+var defaults = options{threshold: 5, width: 1}
+
 func main() {
-	threshold := decimalFlag("threshold", 5, "hide nonzero counts below this `number`")
-	width := decimalFlag("width", 1, "widen each small or sensitive count's range to this `number`")
-	showRanges := flag.Bool("ranges", false, "print each hidden cell's range in place of x")
-	var by *string // An empty label isn't the same as none.
+	if err := publish(os.Stdin, os.Stdout, os.Stderr, parseFlags()); err != nil {
+		fmt.Fprintln(os.Stderr, "publish:", err)
+		os.Exit(1)
+	}
+}
+
+// parseFlags exits with 2 if the command line is wrong.
+func parseFlags() options {
+	opts := defaults
+	decimalFlag(&opts.threshold, "threshold", "hide nonzero counts below this `number`")
+	decimalFlag(&opts.width, "width", "widen each small or sensitive count's range to this `number`")
+	flag.BoolVar(&opts.showRanges, "ranges", false, "print each hidden cell's range in place of x")
 	flag.Func("by", "list the rows largest first, by the column with this `label`, or by total", func(label string) error {
-		by = &label
+		opts.by = &label
 		return nil
 	})
 	flag.Parse()
@@ -45,35 +62,30 @@ func main() {
 		flag.Usage()
 		os.Exit(2)
 	}
-
-	if err := publish(os.Stdin, os.Stdout, os.Stderr, *threshold, *width, *showRanges, by); err != nil {
-		fmt.Fprintln(os.Stderr, "publish:", err)
-		os.Exit(1)
-	}
+	return opts
 }
 
-// decimalFlag stands in for flag.Int64, which would read 010 as 8.
-func decimalFlag(name string, value int64, usage string) *int64 {
-	flag.Func(name, fmt.Sprintf("%s (default %d)", usage, value), func(text string) (err error) {
-		value, err = strconv.ParseInt(text, 10, 64)
+// decimalFlag stands in for flag.Int64Var, which would read 010 as 8.
+func decimalFlag(value *int64, name, usage string) {
+	flag.Func(name, fmt.Sprintf("%s (default %d)", usage, *value), func(text string) (err error) {
+		*value, err = strconv.ParseInt(text, 10, 64)
 		return err
 	})
-	return &value
 }
 
-func publish(input io.Reader, output, warnings io.Writer, threshold, width int64, showRanges bool, by *string) error {
+func publish(input io.Reader, output, warnings io.Writer, opts options) error {
 	t, err := readTable(input)
 	if err != nil {
 		return err
 	}
 	var sortColumn int
-	if by != nil {
-		if sortColumn, err = t.findColumn(*by); err != nil {
+	if opts.by != nil {
+		if sortColumn, err = t.findColumn(*opts.by); err != nil {
 			return err
 		}
 	}
 
-	ranges, short, err := smallcounts.ProtectToWidth(t.counts, threshold, width, t.mask)
+	ranges, short, err := smallcounts.ProtectToWidth(t.counts, opts.threshold, opts.width, t.mask)
 	var refusal *smallcounts.WidthRefusal
 	if errors.As(err, &refusal) {
 		return t.explain(refusal)
@@ -83,8 +95,8 @@ func publish(input io.Reader, output, warnings io.Writer, threshold, width int64
 	}
 
 	// The rows are moved only now, since their order affects which cells are hidden.
-	records := t.published(ranges, showRanges)
-	if by != nil {
+	records := t.published(ranges, opts.showRanges)
+	if opts.by != nil {
 		if err := t.sortRows(records[1:len(records)-1], sortColumn); err != nil {
 			return err
 		}

@@ -22,7 +22,7 @@ Elk Flat,28,115,46,9,198
 total,6176,17647,3926,493,28242
 `
 	var output strings.Builder
-	err := publish(strings.NewReader(counties), &output, io.Discard, 5, 1, false, nil)
+	err := publish(strings.NewReader(counties), &output, io.Discard, defaults)
 	if err != nil || output.String() != want {
 		t.Errorf("got %v and\n%s", err, &output)
 	}
@@ -31,7 +31,7 @@ total,6176,17647,3926,493,28242
 func TestPrintsRanges(t *testing.T) {
 	const want = "\nCedar,96..98,301,88,1..3,488\nDunes,0..2,41,17,0..2,60\n"
 	var output strings.Builder
-	err := publish(strings.NewReader(counties), &output, io.Discard, 5, 1, true, nil)
+	err := publish(strings.NewReader(counties), &output, io.Discard, options{threshold: 5, width: 1, showRanges: true})
 	if err != nil || !strings.Contains(output.String(), want) {
 		t.Errorf("got %v and\n%s", err, &output)
 	}
@@ -75,7 +75,7 @@ func TestTotalsAreNotTakenForCounts(t *testing.T) {
 func expectRefused(t *testing.T, input, want string) {
 	t.Helper()
 	var output strings.Builder
-	err := publish(strings.NewReader(input), &output, io.Discard, 5, 1, false, nil)
+	err := publish(strings.NewReader(input), &output, io.Discard, defaults)
 	if err == nil || err.Error() != want || output.Len() > 0 {
 		t.Errorf("%q: got %v and %q, want %s", input, err, &output, want)
 	}

@@ -66,7 +66,7 @@ func TestARunThatPrintsNoTableNamesNoRowOfOnes(t *testing.T) {
 	_, closed := io.Pipe()
 	closed.Close()
 	var warnings strings.Builder
-	err := publish(strings.NewReader(",a,b,c\nAsh,1,1,1\nElm,9,9,9\n"), closed, &warnings, 5, 1, false, nil)
+	err := publish(strings.NewReader(",a,b,c\nAsh,1,1,1\nElm,9,9,9\n"), closed, &warnings, defaults)
 	if err != io.ErrClosedPipe || warnings.Len() > 0 {
 		t.Errorf("got %v and %q", err, &warnings)
 	}
@@ -86,7 +86,7 @@ func TestJustTheRowsAndColumnsThatHideThreeOrMoreOnesAndNothingElseAreNamed(t *t
 		file, threshold, width := fileOf(records, ",", "\n"), 1+random.Int63n(4), 1+random.Int63n(4)
 		by := []*string{nil, &records[0][1]}[random.Intn(2)]
 		var output, warnings strings.Builder
-		_ = publish(strings.NewReader(file), &output, &warnings, threshold, width, false, by)
+		_ = publish(strings.NewReader(file), &output, &warnings, options{threshold: threshold, width: width, by: by})
 
 		published, err := csv.NewReader(strings.NewReader(output.String())).ReadAll()
 		if err != nil {

@@ -134,7 +134,7 @@ func TestOnlyTheOrderOfTheRowsChanges(t *testing.T) {
 		// All that a run says, with the counties in alphabetical order.
 		outcome := func(by *string) string {
 			var output, warnings strings.Builder
-			err := publish(strings.NewReader(file), &output, &warnings, threshold, width, showRanges, by)
+			err := publish(strings.NewReader(file), &output, &warnings, options{threshold, width, showRanges, by})
 			lines := strings.Fields(output.String())
 			if err == nil {
 				slices.Sort(lines[1 : len(lines)-1])
