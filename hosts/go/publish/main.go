@@ -78,11 +78,9 @@ func publish(input io.Reader, output, warnings io.Writer, opts options) error {
 	if err != nil {
 		return err
 	}
-	var sortColumn int
-	if opts.by != nil {
-		if sortColumn, err = t.findColumn(*opts.by); err != nil {
-			return err
-		}
+	orderRows, err := t.findOrdering(opts.by)
+	if err != nil {
+		return err
 	}
 
 	ranges, short, err := smallcounts.ProtectToWidth(t.counts, opts.threshold, opts.width, t.mask)
@@ -95,13 +93,11 @@ func publish(input io.Reader, output, warnings io.Writer, opts options) error {
 	}
 
 	// The rows are moved only now, since their order affects which cells are hidden.
-	records := t.published(ranges, opts.showRanges)
-	if opts.by != nil {
-		if err := t.sortRows(records[1:len(records)-1], sortColumn); err != nil {
-			return err
-		}
+	order, err := orderRows(t.counts, t.mask)
+	if err != nil {
+		return err
 	}
-	if err := csv.NewWriter(output).WriteAll(records); err != nil {
+	if err := csv.NewWriter(output).WriteAll(t.published(order, ranges, opts.showRanges)); err != nil {
 		return err
 	}
 
@@ -217,10 +213,11 @@ func (t *table) cellName(row, column int) string {
 	return fmt.Sprintf("%s (%s)", t.rowLabels[row], t.header[column+1])
 }
 
-func (t *table) published(ranges [][]smallcounts.Range, showRanges bool) [][]string {
+func (t *table) published(order []int, ranges [][]smallcounts.Range, showRanges bool) [][]string {
 	records := [][]string{append(t.header, "total")}
 	columnTotals := make([]int64, len(t.header)-1)
-	for i, row := range t.counts {
+	for _, i := range order {
+		row := t.counts[i]
 		record := []string{t.rowLabels[i]}
 		for j, count := range row {
 			columnTotals[j] += count
@@ -241,44 +238,6 @@ func (t *table) published(ranges [][]smallcounts.Range, showRanges bool) [][]str
 		totals = append(totals, fmt.Sprint(total))
 	}
 	return append(records, append(totals, fmt.Sprint(sum(columnTotals))))
-}
-
-// totalsColumn stands for the rows' totals, where a column's number is expected.
-const totalsColumn = -1
-
-func (t *table) findColumn(label string) (int, error) {
-	if label == "total" {
-		return totalsColumn, nil
-	}
-
-	labels := t.header[1:]
-	column := slices.Index(labels, label)
-	if column < 0 {
-		return 0, fmt.Errorf("no column of counts is labeled %q", label)
-	}
-	if slices.Contains(labels[column+1:], label) {
-		return 0, fmt.Errorf("more than one column is labeled %q", label)
-	}
-	return column, nil
-}
-
-// sortRows takes a record for each row of the protected table, and puts the largest first.
-func (t *table) sortRows(records [][]string, column int) (err error) {
-	var order []int
-	if column == totalsColumn {
-		order, err = smallcounts.OrderByTotal(t.counts, t.mask)
-	} else {
-		order, err = smallcounts.OrderByColumn(t.counts, t.mask, column)
-	}
-	if err != nil {
-		return err
-	}
-
-	inFileOrder := slices.Clone(records)
-	for place, row := range order {
-		records[place] = inFileOrder[row]
-	}
-	return nil
 }
 
 func sum(counts []int64) (total int64) {
