@@ -86,7 +86,7 @@ func publish(input io.Reader, output, warnings io.Writer, opts options) error {
 	ranges, short, err := smallcounts.ProtectToWidth(t.counts, opts.threshold, opts.width, t.mask)
 	var refusal *smallcounts.WidthRefusal
 	if errors.As(err, &refusal) {
-		return t.explain(refusal)
+		return errors.New(refusal.Explain(t.cellName(refusal.Row, refusal.Column)))
 	}
 	if err != nil {
 		return err
@@ -138,14 +138,6 @@ func (t *table) guessable() (names []string) {
 
 func isGuessable(hidden []int64) bool {
 	return len(hidden) >= 3 && slices.Min(hidden) == 1 && slices.Max(hidden) == 1
-}
-
-func (t *table) explain(refusal *smallcounts.WidthRefusal) error {
-	message := fmt.Sprintf("can't protect %s: %v", t.cellName(refusal.Row, refusal.Column), refusal.Reason)
-	if refusal.GreatestWidth > 0 {
-		message += fmt.Sprintf(" (the greatest width is %d)", refusal.GreatestWidth)
-	}
-	return errors.New(message)
 }
 
 func readTable(input io.Reader) (*table, error) {
