@@ -6,50 +6,18 @@ package main
 import (
 	"encoding/csv"
 	"fmt"
-	"io"
 	"math/rand"
 	"slices"
 	"strings"
 	"testing"
 )
 
-// drawRecords makes a labeled table of 2 to 4 counties and ages, with many zeros and small counts.
-func drawRecords(random *rand.Rand) [][]string {
-	header := []string{"county", "young", "adult", "old", "oldest"}[:3+random.Intn(3)]
-	records := [][]string{header}
-	for _, county := range []string{"Ash", "Elm", "Fir", "Oak"}[:2+random.Intn(3)] {
-		record := []string{county}
-		for range header[1:] {
-			record = append(record, fmt.Sprint(random.Intn(12)))
-		}
-		records = append(records, record)
-	}
-	return records
-}
-
-func pick(random *rand.Rand, choices ...string) string { return choices[random.Intn(len(choices))] }
-
-// fileOf joins the fields as they are, without quoting any.
-func fileOf(records [][]string, separator, lineEnd string) (file string) {
-	for _, record := range records {
-		file += strings.Join(record, separator) + lineEnd
-	}
-	return file
-}
-
-// printed is empty if the file is refused.
-func printed(file string, threshold int64, showRanges bool) string {
-	var output strings.Builder
-	_ = publish(strings.NewReader(file), &output, io.Discard, options{threshold: threshold, width: 1, showRanges: showRanges})
-	return output.String()
-}
-
 // Another seed may draw rows that are both run together and quoted, which look like a real label.
 func TestAnOddFileIsReadAsItsTableOrRefused(t *testing.T) {
 	random := rand.New(rand.NewSource(1))
 	for range 20_000 {
 		records := drawRecords(random)
-		want := printed(fileOf(records, ",", "\n"), 5, false)
+		want, _, _ := callPublish(fileOf(records, ",", "\n"), defaults)
 
 		// A quote before one field and another after one may or may not be a pair.
 		for range random.Intn(3) {
@@ -64,7 +32,7 @@ func TestAnOddFileIsReadAsItsTableOrRefused(t *testing.T) {
 			file += fileOf(part, separator, pick(random, "\n", "\n", "\r\n", "\r", " ", "\u0085"))
 		}
 
-		if got := printed(file, 5, false); got != "" && got != want {
+		if got, _, _ := callPublish(file, defaults); got != "" && got != want {
 			t.Fatalf("%q: got %q, want %q or a refusal", file, got, want)
 		}
 	}
@@ -73,9 +41,7 @@ func TestAnOddFileIsReadAsItsTableOrRefused(t *testing.T) {
 func TestAcceptsWhatASpreadsheetWrites(t *testing.T) {
 	const file = "county,young,\"85 and\nover\"\r\n\"Ash, North\",9,\"2\"\r\nOak,9,9"
 	const want = "county,young,\"85 and\nover\",total\n\"Ash, North\",x,x,11\nOak,x,x,18\ntotal,18,11,29\n"
-	if got := printed(file, 5, false); got != want {
-		t.Errorf("got %q, want %q", got, want)
-	}
+	expectRun(t, file, "", want, "", 0)
 }
 
 func TestTotalsInAFileAreLeftOutOrRefused(t *testing.T) {
@@ -83,7 +49,8 @@ func TestTotalsInAFileAreLeftOutOrRefused(t *testing.T) {
 	for range 2000 {
 		plain := fileOf(drawRecords(random), ",", "\n")
 		name := pick(random, "total", "Total", "TOTALS", " Total ", "Grand Total")
-		totaled := strings.ReplaceAll(printed(plain, 1, false), "total", name)
+		unmasked, _, _ := callPublish(plain, options{threshold: 1, width: 1})
+		totaled := strings.ReplaceAll(unmasked, "total", name)
 		records, err := csv.NewReader(strings.NewReader(totaled)).ReadAll()
 		if err != nil {
 			t.Fatal(err)
@@ -98,7 +65,8 @@ func TestTotalsInAFileAreLeftOutOrRefused(t *testing.T) {
 		}
 
 		file := fileOf(records, ",", "\n")
-		if got, want := printed(file, 5, false), printed(plain, 5, false); got != "" && got != want {
+		want, _, _ := callPublish(plain, defaults)
+		if got, _, _ := callPublish(file, defaults); got != "" && got != want {
 			t.Fatalf("%q: got %q, want %q or a refusal", file, got, want)
 		}
 	}
@@ -115,9 +83,7 @@ func moveOrDropLast[T any](items []T, to int, isKept bool) []T {
 func TestALabelMayMentionATotal(t *testing.T) {
 	const file = "Total,Total: young,Total: old\nAsh total,9,2\nOak total,9,9\n"
 	const want = "Total,Total: young,Total: old,total\nAsh total,x,x,11\nOak total,x,x,18\ntotal,18,11,29\n"
-	if got := printed(file, 5, false); got != want {
-		t.Errorf("got %q, want %q", got, want)
-	}
+	expectRun(t, file, "", want, "", 0)
 }
 
 func TestACommandLineIsObeyedInFullOrRefused(t *testing.T) {
@@ -125,21 +91,22 @@ func TestACommandLineIsObeyedInFullOrRefused(t *testing.T) {
 	for range 200 {
 		threshold, showRanges := 1+random.Int63n(50), random.Intn(2) == 0
 		format := pick(random, "-threshold ", "--threshold=") + pick(random, "%d", "%+d", "%03d")
-		options := []string{fmt.Sprintf(format, threshold), fmt.Sprint("-ranges=", showRanges)}
+		flags := []string{fmt.Sprintf(format, threshold), fmt.Sprint("-ranges=", showRanges)}
 		if random.Intn(2) == 0 {
-			slices.Reverse(options)
+			slices.Reverse(flags)
 		}
 
-		want, wantCode := printed(counties, threshold, showRanges), 0
+		want, _, _ := callPublish(counties, options{threshold: threshold, width: 1, showRanges: showRanges})
+		wantCode := 0
 		if random.Intn(2) == 0 {
 			stray := pick(random, "true", "10", "counties.csv", "-", "–threshold 10", "-threshold ten")
-			options = slices.Insert(options, random.Intn(3), stray)
+			flags = slices.Insert(flags, random.Intn(3), stray)
 			want, wantCode = "", 2
 		}
 
-		line := strings.Join(options, " ")
-		if got, code := runCommand(t, strings.Fields(line)...); got != want || code != wantCode {
-			t.Fatalf("%q: got exit code %d and %q, want %d and %q", line, code, got, wantCode, want)
+		line := strings.Join(flags, " ")
+		if got := runCommand(t, counties, strings.Fields(line)...); got.output != want || got.exitCode != wantCode {
+			t.Fatalf("%q: got %#v, want exit code %d and %q", line, got, wantCode, want)
 		}
 	}
 }

@@ -1,16 +1,9 @@
 package main
 
 import (
-	_ "embed"
-	"io"
-	"os"
-	"os/exec"
 	"strings"
 	"testing"
 )
-
-//go:embed counties.csv
-var counties string
 
 func TestPublishesTheSample(t *testing.T) {
 	const want = `county,under 18,18 to 64,65 to 84,85 and over,total
@@ -21,19 +14,13 @@ Dunes,x,41,17,x,60
 Elk Flat,28,115,46,9,198
 total,6176,17647,3926,493,28242
 `
-	var output strings.Builder
-	err := publish(strings.NewReader(counties), &output, io.Discard, defaults)
-	if err != nil || output.String() != want {
-		t.Errorf("got %v and\n%s", err, &output)
-	}
+	expectRun(t, counties, "", want, "", 0)
 }
 
 func TestPrintsRanges(t *testing.T) {
 	const want = "\nCedar,96..98,301,88,1..3,488\nDunes,0..2,41,17,0..2,60\n"
-	var output strings.Builder
-	err := publish(strings.NewReader(counties), &output, io.Discard, options{threshold: 5, width: 1, showRanges: true})
-	if err != nil || !strings.Contains(output.String(), want) {
-		t.Errorf("got %v and\n%s", err, &output)
+	if got := runCommand(t, counties, "-ranges"); !strings.Contains(got.output, want) || got.exitCode != 0 {
+		t.Errorf("got %#v", got)
 	}
 }
 
@@ -54,8 +41,7 @@ func TestPrintsNothingAfterAnError(t *testing.T) {
 }
 
 func TestAHiddenZeroInAColumnOfZerosIsRefused(t *testing.T) {
-	expectRun(t, "county,a,b,c,d\nAsh,1,1,1,0?\nElm,4,3,4,0\n", "", "",
-		"publish: can't protect Ash (d): the totals alone reveal it\n", 1)
+	expectRefused(t, "county,a,b,c,d\nAsh,1,1,1,0?\nElm,4,3,4,0\n", "can't protect Ash (d): the totals alone reveal it")
 }
 
 func TestRowsAreNotPrintedAsLabels(t *testing.T) {
@@ -72,48 +58,13 @@ func TestTotalsAreNotTakenForCounts(t *testing.T) {
 		`leave out "Total", since totals are added here`)
 }
 
-func expectRefused(t *testing.T, input, want string) {
-	t.Helper()
-	var output strings.Builder
-	err := publish(strings.NewReader(input), &output, io.Discard, defaults)
-	if err == nil || err.Error() != want || output.Len() > 0 {
-		t.Errorf("%q: got %v and %q, want %s", input, err, &output, want)
-	}
-}
-
 func TestTheThresholdIsNotLowered(t *testing.T) {
-	if output, code := runCommand(t, "-ranges", "true", "-threshold", "10"); output != "" || code != 2 {
-		t.Errorf("after a stray argument, got exit code %d and\n%s", code, output)
+	got := runCommand(t, counties, "-ranges", "true", "-threshold", "10")
+	if got.output != "" || got.exitCode != 2 {
+		t.Errorf("after a stray argument, got %#v", got)
 	}
-	if output, code := runCommand(t, "-threshold", "010"); !strings.Contains(output, "46,x,198") || code != 0 {
-		t.Errorf("for a threshold of 010, got exit code %d and\n%s", code, output)
+	got = runCommand(t, counties, "-threshold", "010")
+	if !strings.Contains(got.output, "46,x,198") || got.exitCode != 0 {
+		t.Errorf("for a threshold of 010, got %#v", got)
 	}
-}
-
-// runCommand runs main on the sample, in a process of its own.
-func runCommand(t *testing.T, args ...string) (output string, exitCode int) {
-	t.Helper()
-	output, _, exitCode = runOn(t, counties, args...)
-	return output, exitCode
-}
-
-func runOn(t *testing.T, input string, args ...string) (output, messages string, exitCode int) {
-	t.Helper()
-	var stderr strings.Builder
-	command := exec.Command(os.Args[0], args...)
-	command.Env = append(os.Environ(), "RUN_AS_PUBLISH=1")
-	command.Stdin, command.Stderr = strings.NewReader(input), &stderr
-	bytes, err := command.Output()
-	if command.ProcessState == nil {
-		t.Fatal(err)
-	}
-	return string(bytes), stderr.String(), command.ProcessState.ExitCode()
-}
-
-func TestMain(m *testing.M) {
-	if os.Getenv("RUN_AS_PUBLISH") != "" {
-		main()
-		return
-	}
-	m.Run()
 }

@@ -54,7 +54,7 @@ func TestTwoOnesAreNotNamedAndNorAreCellsThatOnlyAverageOne(t *testing.T) {
 }
 
 func TestARowOrColumnOfOnesTakesOneLineWhateverItsLabel(t *testing.T) {
-	_, messages, _ := runOn(t, ",\"85 and\nover\",b,c\n\"Ash\r\nFlat\",1,1,1\nElm,1,2,3\nOak,1,3,2\n")
+	messages := runCommand(t, ",\"85 and\nover\",b,c\n\"Ash\r\nFlat\",1,1,1\nElm,1,2,3\nOak,1,3,2\n").messages
 	if want := guessLines("row Ash Flat", "column 85 and over"); messages != want {
 		t.Errorf("got %q, want %q", messages, want)
 	}
@@ -83,12 +83,11 @@ func TestJustTheRowsAndColumnsThatHideThreeOrMoreOnesAndNothingElseAreNamed(t *t
 				record[j+1] = pick(random, "1", "1", "1", "1", "1?", "1?", "0", "0?", "2", "30", "30?", "30!")
 			}
 		}
-		file, threshold, width := fileOf(records, ",", "\n"), 1+random.Int63n(4), 1+random.Int63n(4)
-		by := []*string{nil, &records[0][1]}[random.Intn(2)]
-		var output, warnings strings.Builder
-		_ = publish(strings.NewReader(file), &output, &warnings, options{threshold: threshold, width: width, by: by})
+		file, opts := fileOf(records, ",", "\n"), options{threshold: 1 + random.Int63n(4), width: 1 + random.Int63n(4)}
+		opts.by = []*string{nil, &records[0][1]}[random.Intn(2)]
+		output, warnings, _ := callPublish(file, opts)
 
-		published, err := csv.NewReader(strings.NewReader(output.String())).ReadAll()
+		published, err := csv.NewReader(strings.NewReader(output)).ReadAll()
 		if err != nil {
 			t.Fatal(err)
 		}
@@ -116,8 +115,8 @@ func TestJustTheRowsAndColumnsThatHideThreeOrMoreOnesAndNothingElseAreNamed(t *t
 				timesNamed[name]++
 			}
 		}
-		if before, isLast := strings.CutSuffix(warnings.String(), want); !isLast || strings.Contains(before, "guess") {
-			t.Fatalf("%q, threshold %d, width %d: got %q, want %q", file, threshold, width, &warnings, want)
+		if before, isLast := strings.CutSuffix(warnings, want); !isLast || strings.Contains(before, "guess") {
+			t.Fatalf("%q with %+v: got %q, want %q", file, opts, warnings, want)
 		}
 	}
 	if len(timesNamed) != 8 {

@@ -55,8 +55,8 @@ func TestShortCellsAndRefusalsKeepTheOrderOfTheFile(t *testing.T) {
 func TestALabelHasToNameOneColumnOfCounts(t *testing.T) {
 	for _, label := range []string{"Middle", "county", "", " middle", "Total"} {
 		want := `publish: no column of counts is labeled "` + label + "\"\n"
-		if output, messages, code := runOn(t, fourCounties, "-by", label); output != "" || messages != want || code != 1 {
-			t.Errorf("%q: got %q, %q and exit code %d", label, output, messages, code)
+		if got := runCommand(t, fourCounties, "-by", label); got != (outcome{"", want, 1}) {
+			t.Errorf("%q: got %#v", label, got)
 		}
 	}
 	expectRun(t, strings.Replace(fourCounties, "old", "middle", 1), "-by middle", "",
@@ -129,19 +129,19 @@ func TestOnlyTheOrderOfTheRowsChanges(t *testing.T) {
 	for range 2000 {
 		records := drawRecords(random)
 		file, label := fileOf(records, ",", "\n"), pick(random, "total", pick(random, records[0][1:]...))
-		threshold, width, showRanges := 1+random.Int63n(6), 1+random.Int63n(12), random.Intn(2) == 0
+		opts := options{threshold: 1 + random.Int63n(6), width: 1 + random.Int63n(12), showRanges: random.Intn(2) == 0}
 
 		// All that a run says, with the counties in alphabetical order.
-		outcome := func(by *string) string {
-			var output, warnings strings.Builder
-			err := publish(strings.NewReader(file), &output, &warnings, options{threshold, width, showRanges, by})
-			lines := strings.Fields(output.String())
+		alphabetized := func(by *string) string {
+			opts.by = by
+			output, warnings, err := callPublish(file, opts)
+			lines := strings.Fields(output)
 			if err == nil {
 				slices.Sort(lines[1 : len(lines)-1])
 			}
-			return fmt.Sprint(lines, warnings.String(), err)
+			return fmt.Sprint(lines, warnings, err)
 		}
-		if got, want := outcome(&label), outcome(nil); got != want {
+		if got, want := alphabetized(&label), alphabetized(nil); got != want {
 			t.Fatalf("%q by %s: got %q, want %q", file, label, got, want)
 		}
 	}

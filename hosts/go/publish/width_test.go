@@ -1,17 +1,6 @@
 package main
 
-import (
-	"strings"
-	"testing"
-)
-
-func expectRun(t *testing.T, input, args, wantOutput, wantMessages string, wantCode int) {
-	t.Helper()
-	output, messages, code := runOn(t, input, strings.Fields(args)...)
-	if output != wantOutput || messages != wantMessages || code != wantCode {
-		t.Errorf("%q with %q: got %q, %q and exit code %d", input, args, output, messages, code)
-	}
-}
+import "testing"
 
 func TestShortCellsAreNamedOnStandardError(t *testing.T) {
 	expectRun(t, "county,young,old\nAsh,2,0\nOak,30?,40\n", "-width 5",
@@ -51,8 +40,8 @@ func TestTheWidthIsDecimalAndAtLeastOne(t *testing.T) {
 	const input = ",a,b,c\nAsh,1,7,8\nOak,20,9,9\n"
 	expectRun(t, input, "-width 010", ",a,b,c,total\nAsh,x,x,x,16\nOak,x,x,x,38\ntotal,21,16,17,54\n", "", 0)
 	expectRun(t, input, "-width 0", "", "publish: the width is below 1\n", 1)
-	if output, _, code := runOn(t, input, "-width", "0x10"); output != "" || code != 2 {
-		t.Errorf("for a width of 0x10, got exit code %d and\n%s", code, output)
+	if got := runCommand(t, input, "-width", "0x10"); got.output != "" || got.exitCode != 2 {
+		t.Errorf("for a width of 0x10, got %#v", got)
 	}
 }
 
