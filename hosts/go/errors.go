@@ -31,8 +31,12 @@ type Refusal struct {
 	Reason      Reason
 }
 
-func (r *Refusal) Error() string {
-	return fmt.Sprintf("can't protect row %d, column %d: %v", r.Row, r.Column, r.Reason)
+func (r *Refusal) Error() string { return r.explain(r.position()) }
+
+func (r *Refusal) position() string { return fmt.Sprintf("row %d, column %d", r.Row, r.Column) }
+
+func (r *Refusal) explain(cellName string) string {
+	return fmt.Sprintf("can't protect %s: %v", cellName, r.Reason)
 }
 
 // A WidthRefusal is a Refusal from ProtectToWidth. errors.As finds either type in it.
@@ -43,11 +47,15 @@ type WidthRefusal struct {
 	GreatestWidth int64
 }
 
-func (r *WidthRefusal) Error() string {
+func (r *WidthRefusal) Error() string { return r.Explain(r.position()) }
+
+// Explain returns the error's message, with the caller's own name for the cell.
+func (r *WidthRefusal) Explain(cellName string) string {
+	message := r.Refusal.explain(cellName)
 	if r.GreatestWidth == 0 {
-		return r.Refusal.Error()
+		return message
 	}
-	return fmt.Sprintf("%v (the greatest width is %d)", &r.Refusal, r.GreatestWidth)
+	return fmt.Sprintf("%s (the greatest width is %d)", message, r.GreatestWidth)
 }
 
 func (r *WidthRefusal) Unwrap() error { return &r.Refusal }

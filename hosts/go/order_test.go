@@ -5,6 +5,8 @@ import (
 	"math"
 	"slices"
 	"testing"
+
+	"smallcounts/internal/invent"
 )
 
 func TestOrderingChangesNeitherTheCountsNorTheMask(t *testing.T) {
@@ -41,7 +43,7 @@ func TestATableWithNoRowsHasAnEmptyOrderAndNoColumns(t *testing.T) {
 }
 
 func TestAnIndependentReaderWorksOutTheOrderOfAStateAndANation(t *testing.T) {
-	for _, counts := range [][][]int64{inventTable(254, 101), inventTable(3144, 18)} {
+	for _, counts := range [][][]int64{invent.Table(254, 101), invent.Table(3144, 18)} {
 		mask := NewMask(counts)
 		if _, err := Protect(counts, 10, mask); err != nil {
 			t.Fatal(err)

@@ -2,8 +2,9 @@ package smallcounts
 
 import (
 	"math"
-	"math/rand"
 	"testing"
+
+	"smallcounts/internal/invent"
 )
 
 // A reader audits a published table with no help from the library, and by another method. The rows
@@ -128,42 +129,18 @@ func TestTheReaderOnTablesWorkedByHand(t *testing.T) {
 	expectEqual(t, revealsACell([][]int64{{2, 0}, {7, 0}}, maskOf("xx xx")), true)
 }
 
-// awkwardTable has few small counts, so that they rarely protect each other, and enough zeros and
-// public cells that many loops have to go a long way round.
-func awkwardTable(counties, ages int) ([][]int64, [][]Mark) {
-	random := rand.New(rand.NewSource(2))
-	counts, mask := make([][]int64, counties), make([][]Mark, counties)
-	for i := range counts {
-		for range ages {
-			count, mark := 10+random.Int63n(5000), Shown
-			switch draw := random.Intn(1000); {
-			case draw < 6:
-				count = 1 + random.Int63n(9)
-			case draw < 8:
-				mark = Hidden
-			case draw < 20:
-				count = 0
-			case draw < 800:
-				mark = Public
-			}
-			counts[i], mask[i] = append(counts[i], count), append(mask[i], mark)
-		}
-	}
-	return counts, mask
-}
-
 func TestAnIndependentReaderAuditsAState(t *testing.T) {
 	t.Run("by single year of age", func(t *testing.T) {
-		counts := inventTable(254, 101)
+		counts := invent.Table(254, 101)
 		protectAndAudit(t, counts, NewMask(counts))
 	})
 	t.Run("by age group", func(t *testing.T) {
-		counts := inventTable(254, 18)
+		counts := invent.Table(254, 18)
 		protectAndAudit(t, counts, NewMask(counts))
 	})
 	t.Run("with many public cells", func(t *testing.T) {
-		counts, mask := awkwardTable(254, 101)
-		protectAndAudit(t, counts, mask)
+		counts, picture := invent.AwkwardTable(254, 101)
+		protectAndAudit(t, counts, maskOf(picture))
 	})
 }
 

@@ -5,7 +5,10 @@ import (
 	"math"
 	"reflect"
 	"strings"
+	"sync"
 	"testing"
+
+	"smallcounts/internal/invent"
 )
 
 // maskOf reads a mask such as "x.. .xP", with a word for each row.
@@ -167,4 +170,24 @@ func TestOnlyCallsThatEditTheMaskMindIfItsRowsOverlap(t *testing.T) {
 	order, err := OrderByColumn(counts, mask, 0)
 	expectEqual(t, err, nil)
 	expectEqual(t, order, []int{0, 1})
+}
+
+func TestGoroutinesMayShareATable(t *testing.T) {
+	counts := invent.Table(40, 18)
+	wantMask := NewMask(counts)
+	wantRanges, _ := Protect(counts, 10, wantMask)
+
+	var group sync.WaitGroup
+	for range 16 {
+		group.Add(1)
+		go func() {
+			defer group.Done()
+			mask := NewMask(counts)
+			ranges, err := Protect(counts, 10, mask)
+			expectEqual(t, err, nil)
+			expectEqual(t, mask, wantMask)
+			expectEqual(t, ranges, wantRanges)
+		}()
+	}
+	group.Wait()
 }

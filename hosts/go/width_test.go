@@ -5,6 +5,8 @@ import (
 	"math"
 	"testing"
 	"time"
+
+	"smallcounts/internal/invent"
 )
 
 func TestProtectToWidth(t *testing.T) {
@@ -129,13 +131,13 @@ func widenAndAudit(t *testing.T, counts [][]int64, width int64, mask [][]Mark) {
 }
 
 func TestAStateAndANationReachAWidthOfTen(t *testing.T) {
-	for _, counts := range [][][]int64{inventTable(254, 101), inventTable(3144, 18)} {
+	for _, counts := range [][][]int64{invent.Table(254, 101), invent.Table(3144, 18)} {
 		widenAndAudit(t, counts, 10, NewMask(counts))
 	}
 }
 
 func TestHugeWidthsAndCountsLeaveASmallTableFast(t *testing.T) {
-	counts := inventTable(20, 18)
+	counts := invent.Table(20, 18)
 	for _, row := range counts {
 		for j, count := range row {
 			if count >= 10 {
@@ -150,8 +152,8 @@ func TestHugeWidthsAndCountsLeaveASmallTableFast(t *testing.T) {
 
 func TestNoCellOfAWidenedStateIsSpare(t *testing.T) {
 	const width = 100
-	counts, before := awkwardTable(254, 101)
-	_, mask := awkwardTable(254, 101)
+	counts, picture := invent.AwkwardTable(254, 101)
+	before, mask := maskOf(picture), maskOf(picture)
 	widenAndAudit(t, counts, width, mask)
 
 	goals := goalsOf(counts, width)

@@ -9,6 +9,8 @@ import (
 	"slices"
 	"testing"
 	"time"
+
+	"smallcounts/internal/invent"
 )
 
 func population(county []int64) (people int64) {
@@ -62,7 +64,7 @@ func protectAndAuditInTime(t *testing.T, counts [][]int64, width int64, mask [][
 }
 
 func TestANationWhoseSmallCountiesAreWithheld(t *testing.T) {
-	counts := inventTable(3144, 101)
+	counts := invent.Table(3144, 101)
 	for _, mark := range []Mark{Hidden, Sensitive} {
 		mask := withhold(counts, mark, func(county int) bool { return population(counts[county]) < 20_000 })
 		var hidden, widths int64
@@ -81,7 +83,7 @@ func TestANationWhoseSmallCountiesAreWithheld(t *testing.T) {
 
 func TestANationIsQuickAndExactWhicheverCountiesAreWithheld(t *testing.T) {
 	random := rand.New(rand.NewSource(1))
-	nation, smallestFirst := inventTable(3144, 101), inventTable(3144, 101)
+	nation, smallestFirst := invent.Table(3144, 101), invent.Table(3144, 101)
 	slices.SortStableFunc(smallestFirst, func(a, b []int64) int { return cmp.Compare(population(a), population(b)) })
 	share, first := random.Float64(), random.Intn(len(nation))
 

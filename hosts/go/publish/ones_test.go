@@ -2,11 +2,14 @@ package main
 
 import (
 	"encoding/csv"
+	"fmt"
 	"io"
 	"math/rand"
 	"regexp"
 	"strings"
 	"testing"
+
+	"smallcounts/internal/invent"
 )
 
 // guessLines gives the warnings for names such as "row Ash".
@@ -69,6 +72,24 @@ func TestARunThatPrintsNoTableNamesNoRowOfOnes(t *testing.T) {
 	err := publish(strings.NewReader(",a,b,c\nAsh,1,1,1\nElm,9,9,9\n"), closed, &warnings, defaults)
 	if err != io.ErrClosedPipe || warnings.Len() > 0 {
 		t.Errorf("got %v and %q", err, &warnings)
+	}
+}
+
+func TestPublishNamesTheRowsOfOnesInASparseState(t *testing.T) {
+	var file strings.Builder
+	file.WriteString("county" + strings.Repeat(",age", 101))
+	for county, row := range invent.Table(254, 101) {
+		fmt.Fprint(&file, "\n", county)
+		for _, count := range row {
+			fmt.Fprint(&file, ",", count/100)
+		}
+	}
+
+	got := runCommand(t, file.String(), "-threshold", "10", "-width", "10")
+	rows := strings.Count(got.messages, "may guess the hidden cells of row ")
+	columns := strings.Count(got.messages, "may guess the hidden cells of column ")
+	if got.exitCode != 0 || rows != 37 || columns != 0 {
+		t.Errorf("got exit code %d, with %d rows and %d columns named", got.exitCode, rows, columns)
 	}
 }
 
