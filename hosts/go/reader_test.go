@@ -168,8 +168,9 @@ func protectAndAudit(t *testing.T, counts [][]int64, before [][]Mark) {
 				expectEqual(t, mask[i][j], before[i][j])
 				continue
 			}
-			if want[i][j].Low == want[i][j].High {
-				t.Fatalf("row %d, column %d can be worked out", i, j)
+			expectEqual(t, mask[i][j], Hidden)
+			if span := want[i][j]; span.Low == span.High || count < span.Low || span.High < count {
+				t.Fatalf("row %d, column %d: a hidden %d has the range %v", i, j, count, span)
 			}
 			if isAdded {
 				added++

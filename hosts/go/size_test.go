@@ -8,28 +8,6 @@ import (
 	"smallcounts/internal/invent"
 )
 
-func TestTheLargestStateBySingleYearOfAge(t *testing.T) {
-	const threshold = 10
-	counts := invent.Table(254, 101)
-	mask := NewMask(counts)
-	ranges, err := Protect(counts, threshold, mask)
-	if err != nil {
-		t.Fatal(err)
-	}
-
-	for i, row := range counts {
-		for j, count := range row {
-			isSmall, isHidden, span := 0 < count && count < threshold, mask[i][j] == Hidden, ranges[i][j]
-			if isSmall && !isHidden {
-				t.Fatalf("row %d, column %d: %d is shown", i, j, count)
-			}
-			if count < span.Low || span.High < count || isHidden != (span.Low < span.High) {
-				t.Fatalf("row %d, column %d: %d has the range %v", i, j, count, span)
-			}
-		}
-	}
-}
-
 func TestLargeMasksHideFewMorePeopleThanAnyMaskMust(t *testing.T) {
 	const threshold = 10
 	for _, test := range []struct {
