@@ -3,11 +3,9 @@ package smallcounts
 import (
 	"math"
 	"testing"
-
-	"smallcounts/internal/invent"
 )
 
-// A reader audits a published table with no help from the library, and by another method. The rows
+// A reader checks a published table with no help from the library, and by another method. The rows
 // and then the columns are nodes, and room[a][b] is how many people a hidden cell lets flow from
 // one to the other. Flow from a row to a column empties their cell, and flow the other way fills it.
 type reader struct {
@@ -120,6 +118,39 @@ func revealsACell(counts [][]int64, mask [][]Mark) bool {
 	return false
 }
 
+// goalsOf gives each small count's goal for a threshold of 10. With every cell hidden, a cell can
+// move by the least of its row, its column, the other rows and the other columns.
+func goalsOf(counts [][]int64, width int64) map[Cell]int64 {
+	rows, columns, total := make([]int64, len(counts)), make([]int64, len(counts[0])), int64(0)
+	for i, row := range counts {
+		for j, count := range row {
+			rows[i], columns[j], total = rows[i]+count, columns[j]+count, total+count
+		}
+	}
+	goals := map[Cell]int64{}
+	for i, row := range counts {
+		for j, count := range row {
+			if 0 < count && count < 10 {
+				goals[Cell{i, j}] = min(width, rows[i], columns[j], total-rows[i], total-columns[j])
+			}
+		}
+	}
+	return goals
+}
+
+func missesAGoal(counts [][]int64, mask [][]Mark, goals map[Cell]int64) bool {
+	r := newReader(counts, mask)
+	for cell, goal := range goals {
+		if mask[cell.Row][cell.Column] != Hidden {
+			return true
+		}
+		if span := r.rangeOf(cell.Row, cell.Column); span.High-span.Low < goal {
+			return true
+		}
+	}
+	return false
+}
+
 func TestTheReaderOnTablesWorkedByHand(t *testing.T) {
 	counts := [][]int64{{2, 9}, {7, 8}}
 	expectEqual(t, readRanges(counts, maskOf("xx xx")), [][]Range{{{0, 9}, {2, 11}}, {{0, 9}, {6, 15}}})
@@ -127,62 +158,4 @@ func TestTheReaderOnTablesWorkedByHand(t *testing.T) {
 	expectEqual(t, revealsACell(counts, maskOf("xx xx")), false)
 	expectEqual(t, revealsACell(counts, maskOf("xx x.")), true)
 	expectEqual(t, revealsACell([][]int64{{2, 0}, {7, 0}}, maskOf("xx xx")), true)
-}
-
-func TestAnIndependentReaderAuditsAState(t *testing.T) {
-	t.Run("by single year of age", func(t *testing.T) {
-		counts := invent.Table(254, 101)
-		protectAndAudit(t, counts, NewMask(counts))
-	})
-	t.Run("by age group", func(t *testing.T) {
-		counts := invent.Table(254, 18)
-		protectAndAudit(t, counts, NewMask(counts))
-	})
-	t.Run("with many public cells", func(t *testing.T) {
-		counts, picture := invent.AwkwardTable(254, 101)
-		protectAndAudit(t, counts, maskOf(picture))
-	})
-}
-
-func protectAndAudit(t *testing.T, counts [][]int64, before [][]Mark) {
-	const threshold = 10
-	mask := NewMask(counts)
-	for i := range mask {
-		copy(mask[i], before[i])
-	}
-	ranges, err := Protect(counts, threshold, mask)
-	if err != nil {
-		t.Fatal(err)
-	}
-
-	want, added := readRanges(counts, mask), 0
-	for i, row := range counts {
-		for j, count := range row {
-			if ranges[i][j] != want[i][j] {
-				t.Fatalf("row %d, column %d: got the range %v, want %v", i, j, ranges[i][j], want[i][j])
-			}
-
-			isNeeded := 0 < count && count < threshold || before[i][j] == Hidden
-			isAdded := !isNeeded && before[i][j] == Shown && mask[i][j] == Hidden
-			if !isNeeded && !isAdded {
-				expectEqual(t, mask[i][j], before[i][j])
-				continue
-			}
-			expectEqual(t, mask[i][j], Hidden)
-			if span := want[i][j]; span.Low == span.High || count < span.Low || span.High < count {
-				t.Fatalf("row %d, column %d: a hidden %d has the range %v", i, j, count, span)
-			}
-			if isAdded {
-				added++
-				mask[i][j] = Shown
-				if !revealsACell(counts, mask) {
-					t.Fatalf("row %d, column %d didn't have to be hidden", i, j)
-				}
-				mask[i][j] = Hidden
-			}
-		}
-	}
-	if added == 0 {
-		t.Error("the table needed no extra cells, so it didn't test their choice")
-	}
 }

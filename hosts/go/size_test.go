@@ -8,6 +8,67 @@ import (
 	"smallcounts/internal/invent"
 )
 
+func TestAnIndependentReaderChecksAState(t *testing.T) {
+	const threshold = 10
+	byYear, byGroup := invent.Table(254, 101), invent.Table(254, 18)
+	awkward, picture := invent.AwkwardTable(254, 101)
+	for _, test := range []struct {
+		name   string
+		counts [][]int64
+		before [][]Mark
+	}{
+		{"by single year of age", byYear, NewMask(byYear)},
+		{"by age group", byGroup, NewMask(byGroup)},
+		{"with many public cells", awkward, maskOf(picture)},
+	} {
+		t.Run(test.name, func(t *testing.T) {
+			mask := NewMask(test.counts)
+			for i := range mask {
+				copy(mask[i], test.before[i])
+			}
+			ranges, err := Protect(test.counts, threshold, mask)
+			if err != nil {
+				t.Fatal(err)
+			}
+			expectReaderConfirmsMask(t, test.counts, threshold, test.before, mask, ranges)
+		})
+	}
+}
+
+// expectReaderConfirmsMask checks the ranges, and that no cell is revealed and no added one is spare.
+func expectReaderConfirmsMask(t *testing.T, counts [][]int64, threshold int64, before, mask [][]Mark, ranges [][]Range) {
+	want, added := readRanges(counts, mask), 0
+	for i, row := range counts {
+		for j, count := range row {
+			if ranges[i][j] != want[i][j] {
+				t.Fatalf("row %d, column %d: got the range %v, want %v", i, j, ranges[i][j], want[i][j])
+			}
+
+			isRequired := 0 < count && count < threshold || before[i][j] == Hidden
+			isAdded := !isRequired && before[i][j] == Shown && mask[i][j] == Hidden
+			if !isRequired && !isAdded {
+				expectEqual(t, mask[i][j], before[i][j])
+				continue
+			}
+			expectEqual(t, mask[i][j], Hidden)
+			if span := want[i][j]; span.Low == span.High || count < span.Low || span.High < count {
+				t.Fatalf("row %d, column %d: a hidden %d has the range %v", i, j, count, span)
+			}
+			if isAdded {
+				added++
+				mask[i][j] = Shown
+				if !revealsACell(counts, mask) {
+					t.Fatalf("row %d, column %d didn't have to be hidden", i, j)
+				}
+				mask[i][j] = Hidden
+			}
+		}
+	}
+	if added == 0 {
+		t.Error("the table needed no added cells, so it didn't test their choice")
+	}
+}
+
 func TestLargeMasksHideFewMorePeopleThanAnyMaskMust(t *testing.T) {
 	const threshold = 10
 	for _, test := range []struct {

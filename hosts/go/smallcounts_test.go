@@ -3,34 +3,11 @@ package smallcounts
 import (
 	"errors"
 	"math"
-	"reflect"
-	"strings"
 	"sync"
 	"testing"
 
 	"smallcounts/internal/invent"
 )
-
-// maskOf reads a mask such as "x.. .xP", with a word for each row.
-func maskOf(picture string) [][]Mark {
-	marks := map[rune]Mark{'.': Shown, 'x': Hidden, 'P': Public, '?': Sensitive}
-	var mask [][]Mark
-	for _, word := range strings.Fields(picture) {
-		var row []Mark
-		for _, letter := range word {
-			row = append(row, marks[letter])
-		}
-		mask = append(mask, row)
-	}
-	return mask
-}
-
-func expectEqual[T any](t *testing.T, got, want T) {
-	t.Helper()
-	if !reflect.DeepEqual(got, want) {
-		t.Errorf("got %v, want %v", got, want)
-	}
-}
 
 func TestPossibleRanges(t *testing.T) {
 	ranges, err := PossibleRanges([][]int64{{2, 9, 1 << 40}, {7, 8, 5}}, maskOf("xxx xxP"))

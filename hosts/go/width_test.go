@@ -4,7 +4,6 @@ import (
 	"errors"
 	"math"
 	"testing"
-	"time"
 
 	"smallcounts/internal/invent"
 )
@@ -84,47 +83,9 @@ func TestOnlyProtectToWidthGivesAWidthRefusal(t *testing.T) {
 	expectEqual(t, refusal.GreatestWidth, 0)
 }
 
-// goalsOf gives each small count's goal for a threshold of 10. With every cell hidden, a cell can
-// move by the least of its row, its column, the other rows and the other columns.
-func goalsOf(counts [][]int64, width int64) map[Cell]int64 {
-	rows, columns, total := make([]int64, len(counts)), make([]int64, len(counts[0])), int64(0)
-	for i, row := range counts {
-		for j, count := range row {
-			rows[i], columns[j], total = rows[i]+count, columns[j]+count, total+count
-		}
-	}
-	goals := map[Cell]int64{}
-	for i, row := range counts {
-		for j, count := range row {
-			if 0 < count && count < 10 {
-				goals[Cell{i, j}] = min(width, rows[i], columns[j], total-rows[i], total-columns[j])
-			}
-		}
-	}
-	return goals
-}
-
-func missesAGoal(counts [][]int64, mask [][]Mark, goals map[Cell]int64) bool {
-	r := newReader(counts, mask)
-	for cell, goal := range goals {
-		if mask[cell.Row][cell.Column] != Hidden {
-			return true
-		}
-		if span := r.rangeOf(cell.Row, cell.Column); span.High-span.Low < goal {
-			return true
-		}
-	}
-	return false
-}
-
-// widenAndAudit protects a table with a threshold of 10, within ten seconds.
-func widenAndAudit(t *testing.T, counts [][]int64, width int64, mask [][]Mark) {
+// expectReaderConfirmsWidth checks the ranges, and that no cell is revealed or misses its goal.
+func expectReaderConfirmsWidth(t *testing.T, counts [][]int64, width int64, mask [][]Mark, ranges [][]Range) {
 	t.Helper()
-	start := time.Now()
-	ranges, _, err := ProtectToWidth(counts, 10, width, mask)
-	if elapsed := time.Since(start); err != nil || elapsed > 10*time.Second {
-		t.Fatalf("%d by %d: got %v after %v", len(counts), len(counts[0]), err, elapsed)
-	}
 	expectEqual(t, ranges, readRanges(counts, mask))
 	expectEqual(t, revealsACell(counts, mask), false)
 	expectEqual(t, missesAGoal(counts, mask, goalsOf(counts, width)), false)
@@ -132,7 +93,9 @@ func widenAndAudit(t *testing.T, counts [][]int64, width int64, mask [][]Mark) {
 
 func TestAStateAndANationReachAWidthOfTen(t *testing.T) {
 	for _, counts := range [][][]int64{invent.Table(254, 101), invent.Table(3144, 18)} {
-		widenAndAudit(t, counts, 10, NewMask(counts))
+		mask := NewMask(counts)
+		ranges := protectInTime(t, counts, 10, mask)
+		expectReaderConfirmsWidth(t, counts, 10, mask, ranges)
 	}
 }
 
@@ -146,7 +109,9 @@ func TestHugeWidthsAndCountsLeaveASmallTableFast(t *testing.T) {
 		}
 	}
 	for _, width := range []int64{1e13, 1e14, math.MaxInt64} {
-		widenAndAudit(t, counts, width, NewMask(counts))
+		mask := NewMask(counts)
+		ranges := protectInTime(t, counts, width, mask)
+		expectReaderConfirmsWidth(t, counts, width, mask, ranges)
 	}
 }
 
@@ -154,7 +119,8 @@ func TestNoCellOfAWidenedStateIsSpare(t *testing.T) {
 	const width = 100
 	counts, picture := invent.AwkwardTable(254, 101)
 	before, mask := maskOf(picture), maskOf(picture)
-	widenAndAudit(t, counts, width, mask)
+	ranges := protectInTime(t, counts, width, mask)
+	expectReaderConfirmsWidth(t, counts, width, mask, ranges)
 
 	goals := goalsOf(counts, width)
 	for i, row := range before {

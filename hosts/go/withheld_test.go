@@ -8,7 +8,6 @@ import (
 	"math/rand"
 	"slices"
 	"testing"
-	"time"
 
 	"smallcounts/internal/invent"
 )
@@ -32,43 +31,15 @@ func withhold(counts [][]int64, mark Mark, isWithheld func(county int) bool) [][
 	return mask
 }
 
-// withinTenSeconds doesn't wait for a slow call, which could take minutes.
-func withinTenSeconds(t *testing.T, job string, call func() error) {
-	t.Helper()
-	done := make(chan error, 1)
-	go func() { done <- call() }()
-	select {
-	case err := <-done:
-		if err != nil {
-			t.Fatal(err)
-		}
-	case <-time.After(10 * time.Second):
-		t.Fatalf("%s took over ten seconds", job)
-	}
-}
-
-// protectAndAuditInTime uses a threshold of 10.
-func protectAndAuditInTime(t *testing.T, counts [][]int64, width int64, mask [][]Mark) [][]Range {
-	t.Helper()
-	var ranges, audited [][]Range
-	withinTenSeconds(t, "protecting", func() (err error) {
-		ranges, _, err = ProtectToWidth(counts, 10, width, mask)
-		return err
-	})
-	withinTenSeconds(t, "the audit", func() (err error) {
-		audited, err = PossibleRanges(counts, mask)
-		return err
-	})
-	expectEqual(t, audited, ranges)
-	return ranges
-}
-
 func TestANationWhoseSmallCountiesAreWithheld(t *testing.T) {
 	counts := invent.Table(3144, 101)
 	for _, mark := range []Mark{Hidden, Sensitive} {
 		mask := withhold(counts, mark, func(county int) bool { return population(counts[county]) < 20_000 })
+		ranges := protectInTime(t, counts, 1, mask)
+		expectEqual(t, auditInTime(t, counts, mask), ranges)
+
 		var hidden, widths int64
-		for i, row := range protectAndAuditInTime(t, counts, 1, mask) {
+		for i, row := range ranges {
 			for j, span := range row {
 				if mask[i][j].Hides() {
 					hidden++
@@ -101,7 +72,8 @@ func TestANationIsQuickAndExactWhicheverCountiesAreWithheld(t *testing.T) {
 		mark, width := []Mark{Hidden, Sensitive}[random.Intn(2)], []int64{1, 10}[random.Intn(2)]
 		t.Run(fmt.Sprintf("%s, mark %d, width %d", test.name, mark, width), func(t *testing.T) {
 			mask := withhold(test.counts, mark, test.isWithheld)
-			ranges := protectAndAuditInTime(t, test.counts, width, mask)
+			ranges := protectInTime(t, test.counts, width, mask)
+			expectEqual(t, auditInTime(t, test.counts, mask), ranges)
 
 			// The independent reader is too slow to try every cell.
 			r := newReader(test.counts, mask)
