@@ -84,23 +84,13 @@ func (r Reason) String() string {
 	return fmt.Sprintf("Reason(%d)", uint8(r))
 }
 
-func protectError(failure *C.smallcounts_InputErrorOrRefusal) error {
-	if failure.kind == C.smallcounts_InputErrorOrRefusal_InputError {
-		return inputError(member[C.smallcounts_InputError](failure.anon0[:]))
-	}
-	return copyRefusal(member[C.smallcounts_Refusal](failure.anon0[:]))
-}
-
-func widthError(failure *C.smallcounts_InputErrorOrWidthRefusal) error {
+func protectError(failure *C.smallcounts_InputErrorOrWidthRefusal) error {
 	if failure.kind == C.smallcounts_InputErrorOrWidthRefusal_InputError {
 		return inputError(member[C.smallcounts_InputError](failure.anon0[:]))
 	}
 	refused := member[C.smallcounts_WidthRefusal](failure.anon0[:])
-	return &WidthRefusal{*copyRefusal(&refused.refusal), int64(refused.greatest_width)}
-}
-
-func copyRefusal(refusal *C.smallcounts_Refusal) *Refusal {
-	return &Refusal{int(refusal.cell.row), int(refusal.cell.column), Reason(refusal.reason)}
+	cell, reason := refused.refusal.cell, Reason(refused.refusal.reason)
+	return &WidthRefusal{Refusal{int(cell.row), int(cell.column), reason}, int64(refused.greatest_width)}
 }
 
 func inputError(failure *C.smallcounts_InputError) error {

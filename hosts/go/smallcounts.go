@@ -12,6 +12,7 @@ import "C"
 
 import (
 	"embed"
+	"errors"
 	"fmt"
 	"runtime"
 	"unsafe"
@@ -61,27 +62,12 @@ func NewMask(counts [][]int64) [][]Mark {
 // After an error the mask is untouched, and the table isn't safe to publish with it. The error is
 // a *Refusal if no mask could protect the table.
 func Protect(counts [][]int64, threshold int64, mask [][]Mark) ([][]Range, error) {
-	// Writing one row's marks over another's could show a small count again.
-	if rowsOverlap(mask) {
-		return nil, ErrMaskRowsOverlap
+	ranges, _, err := ProtectToWidth(counts, threshold, 1, mask)
+	var refused *WidthRefusal
+	if errors.As(err, &refused) {
+		return nil, &refused.Refusal
 	}
-
-	call := beginCall()
-	defer call.end()
-
-	newMask := call.editableMask(mask)
-	var result C.smallcounts_RangeListListOrInputErrorOrRefusal
-	status := C.smallcounts_try_protect(call.heap, call.counts(counts), C.int64_t(threshold),
-		&newMask, &result)
-	if status != C.smallcounts_RETURNED {
-		return nil, call.stopped()
-	}
-	if result.kind != C.smallcounts_RangeListListOrInputErrorOrRefusal_ok {
-		return nil, protectError(member[C.smallcounts_InputErrorOrRefusal](result.anon0[:]))
-	}
-
-	copyMask(mask, &newMask)
-	return copyRanges(member[C.smallcounts_RangeListList](result.anon0[:])), nil
+	return ranges, err
 }
 
 // ProtectToWidth does all that Protect does, and also widens the range of each guarded cell, which
@@ -92,6 +78,7 @@ func Protect(counts [][]int64, threshold int64, mask [][]Mark) ([][]Range, error
 // After an error the mask is untouched, and the table isn't safe to publish with it. The error is
 // a *WidthRefusal if no mask could protect the table to this width.
 func ProtectToWidth(counts [][]int64, threshold, width int64, mask [][]Mark) (ranges [][]Range, short []Cell, err error) {
+	// Writing one row's marks over another's could show a small count again.
 	if rowsOverlap(mask) {
 		return nil, nil, ErrMaskRowsOverlap
 	}
@@ -107,7 +94,7 @@ func ProtectToWidth(counts [][]int64, threshold, width int64, mask [][]Mark) (ra
 		return nil, nil, call.stopped()
 	}
 	if result.kind != C.smallcounts_ProtectionOrInputErrorOrWidthRefusal_ok {
-		return nil, nil, widthError(member[C.smallcounts_InputErrorOrWidthRefusal](result.anon0[:]))
+		return nil, nil, protectError(member[C.smallcounts_InputErrorOrWidthRefusal](result.anon0[:]))
 	}
 
 	copyMask(mask, &newMask)
