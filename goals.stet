@@ -2,9 +2,9 @@
 
 part proofs/bounds
 
-import ./audit
 import ./grid { Cell, Mark, column_count, grand_total, is_well_formed, same_shape }
 import ./links { Direction, Leg, is_at_limit }
+import ./moves
 import ./reader { column_total, count_at, has_width, is_consistent, is_inside }
 
 pub spec fn is_guarded(

@@ -82,6 +82,19 @@ pub spec fn hides_as_much(wider: [List<Mark>], mask: [List<Mark>]) -> Bool {
   }
 }
 
+// What's possible by one table that fits what's published is possible by the real one.
+pub proof fn guess_allows_no_more(
+  guess: [List<Int>],
+  counts: [List<Int>],
+  mask: [List<Mark>],
+  cell: Cell,
+) {
+  require is_consistent(guess, counts, mask)
+  claim every value: Int {
+    if is_possible(guess, mask, cell, value) { is_possible(counts, mask, cell, value) }
+  }
+}
+
 pub proof fn hiding_more_keeps_doubt(
   counts: [List<Int>],
   mask: [List<Mark>],

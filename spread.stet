@@ -3,9 +3,9 @@
 
 part proofs/tables
 
-import ./audit
 import ./grid { Cell, Mark, is_hidden, is_valid, same_shape }
 import ./links { Direction, Leg, Links, are_movable, cells_of, is_at_limit, is_loop }
+import ./moves
 import ./reader { count_at, has_width, is_consistent, is_inside }
 
 pub type Spread {
@@ -129,8 +129,8 @@ pub fn Spread.move_around(
   claim if direction is :up { @low == old @low }
 
   match direction {
-    :up => audit.move_around(edit @high, legs, direction, mask, cell)
-    :down => audit.move_around(edit @low, legs, direction, mask, cell)
+    :up => moves.move_around(edit @high, legs, direction, mask, cell)
+    :down => moves.move_around(edit @low, legs, direction, mask, cell)
   }
 
   @moved.append(cells_of(legs))

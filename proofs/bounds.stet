@@ -53,7 +53,7 @@ proof fn rectangle_moves(
     Leg { row: cell.row, entry: far.column, exit: cell.column },
   ]
 
-  audit.loop_goes_further(legs, counts, mask, cell, direction)
+  moves.loop_goes_further(legs, counts, mask, cell, direction)
 }
 
 proof fn rises_to_highest(counts: [List<Int>], mask: [List<Mark>], cell: Cell) {

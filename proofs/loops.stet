@@ -1,7 +1,7 @@
 // Why a cell on a loop can move: taking any number of people around the loop, up to its capacity,
 // gives another table that a reader has to allow.
 
-part of audit
+part of moves
 
 pub proof fn loop_goes_further(
   legs: [Leg],
@@ -20,19 +20,18 @@ pub proof fn loop_goes_further(
 
 // A loop that can raise its cell by some amount can raise it by any less.
 proof fn smaller_moves_are_possible(
-  guess: [List<Int>],
   counts: [List<Int>],
   mask: [List<Mark>],
   legs: [Leg],
   cell: Cell,
   amount: Int,
 ) {
-  require is_valid(counts, mask), is_consistent(guess, counts, mask), is_loop(legs, cell)
-  require every leg in legs { has_room(guess, mask, leg, amount) }
-  claim every value in count_at(guess, cell)..count_at(guess, cell) + amount {
+  require is_valid(counts, mask), is_loop(legs, cell)
+  require every leg in legs { has_room(counts, mask, leg, amount) }
+  claim every value in count_at(counts, cell)..count_at(counts, cell) + amount {
     is_possible(counts, mask, cell, value)
   } by {
-    other = shifted(guess, legs, value - count_at(guess, cell), mask, cell)
+    other = shifted(counts, legs, value - count_at(counts, cell), mask, cell)
     prove is_consistent(other, counts, mask) and count_at(other, cell) == value
   }
 }

@@ -165,7 +165,7 @@ proof fn can_pass_one(
       }
     }
   } by {
-    next = audit.traded(guess, mask, from, to, column)
+    next = moves.traded(guess, mask, from, to, column)
     prove is_consistent(next, counts, mask) and passes_one(guess, next, from, to)
   }
 }
