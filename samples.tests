@@ -1,8 +1,8 @@
 // Short ways to write the tables, masks and ranges that the tests use.
 
 import random
-import ./audit { Range }
 import ./grid { Cell, Mark }
+import ./range { Range }
 
 pub fn at(row: Size, column: Size) -> Cell { Cell { row, column } }
 

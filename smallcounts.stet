@@ -10,12 +10,13 @@ import ./complement
 import ./goals { goal_of, is_guarded }
 import ./grid { grand_total, is_hidden, is_well_formed, only_hides_shown_cells, same_shape, widest }
 import ./order
+import ./range { are_exact }
 import ./reader { count_at, has_width, is_consistent, is_in_doubt, is_inside, is_safe }
 
 pub type Cell = grid.Cell
 pub type Mark = grid.Mark
 pub type InputError = grid.InputError
-pub type Range = audit.Range
+pub type Range = range.Range
 pub type SortKey = order.SortKey
 
 // A cell that has to be hidden, and that no mask can protect.
@@ -58,7 +59,7 @@ export fn protect(
   claim if succeeds { only_hides_shown_cells(old mask, mask) }
   claim if succeeds { hides_small_counts(counts, threshold, mask) }
   claim if succeeds { is_safe(counts, mask) }
-  claim if succeeds { audit.are_exact(result, counts, mask) }
+  claim if succeeds { are_exact(result, counts, mask) }
 
   // No added cell can be spared, alone or with others.
   claim if succeeds {
@@ -117,7 +118,7 @@ export fn protect_to_width(
   }
 
   claim if succeeds { protects(counts, threshold, width, old mask, mask) }
-  claim if succeeds { audit.are_exact(result.ranges, counts, mask) }
+  claim if succeeds { are_exact(result.ranges, counts, mask) }
   claim if succeeds {
     are_short(result.short_cells, counts, threshold, width, mask)
   }
@@ -185,7 +186,7 @@ export fn possible_ranges(counts: [List<Int>], mask: [List<Mark>]) -> List<List<
   claim terminates
   claim succeeds == (is_well_formed(counts, mask) and grand_total(counts) <= Int.max_value())
   claim if fails InputError(fault) { grid.has_fault(counts, mask, fault) }
-  claim if succeeds { audit.are_exact(result, counts, mask) }
+  claim if succeeds { are_exact(result, counts, mask) }
 
   grid.validate(counts, mask)
   audit.ranges(counts, mask)
@@ -457,8 +458,7 @@ fn find_short_cells(
   mask: [List<Mark>],
   ranges: [List<Range>],
 ) -> List<Cell> {
-  proved require hides_small_counts(counts, threshold, mask)
-    and audit.are_exact(ranges, counts, mask)
+  proved require hides_small_counts(counts, threshold, mask) and are_exact(ranges, counts, mask)
   claim never panics
   claim are_short(result, counts, threshold, width, mask)
 

@@ -3,10 +3,10 @@
 
 part proofs/trades
 
-import ./audit { Range, is_exact_row }
 import ./grid { Cell, Mark, is_hidden, is_valid, width_of }
 import ./links
 import ./moves
+import ./range { Range, is_exact_row }
 import ./reader { count_at, count_in, is_consistent, is_possible }
 
 // The number of people in a row's hidden cells.

@@ -1,4 +1,5 @@
 import random
+import ./audit
 import ./model
 import ./samples { Sample, describe, mask_of, small_sample }
 
