@@ -13,7 +13,8 @@
 part proofs/cuts, proofs/search
 
 import ./grid { Cell, Mark, column_count, is_hidden, same_shape, width_of }
-import ./reader { column_total, count_at, count_in, is_consistent, is_inside }
+import ./proofs/sums
+import ./reader { count_at, count_in, is_consistent, is_inside }
 
 pub table Direction | sign: Int {
   up                | 1

@@ -4,8 +4,8 @@
 part proofs/trades
 
 import ./grid { Cell, Mark, is_hidden, is_valid, width_of }
-import ./links
 import ./moves
+import ./proofs/sums
 import ./range { Range, is_exact_row }
 import ./reader { count_at, count_in, is_consistent, is_possible }
 

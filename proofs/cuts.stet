@@ -89,19 +89,6 @@ spec fn only_if(condition: Bool, amount: Int) -> Int {
   if condition { amount } else { 0 }
 }
 
-pub proof fn totals_by_index(counts: [List<Int>]) {
-  require same_shape(counts, counts)
-  claim every row in 0..counts.size {
-    range_list(0, width_of(counts)).sum(column => count_in(counts, row, column))
-      == counts[row].sum()
-  }
-
-  claim every column in 0..width_of(counts) {
-    range_list(0, counts.size).sum(row => count_in(counts, row, column))
-      == column_total(counts, column)
-  }
-}
-
 proof fn changes_cancel(
   other: [List<Int>],
   counts: [List<Int>],
@@ -118,14 +105,14 @@ proof fn changes_cancel(
     range_list(0, counts.size).sum(row => change(other, counts, direction, row, column)) == 0
   }
 
-  totals_by_index(other)
-  totals_by_index(counts)
+  sums.totals_by_index(other)
+  sums.totals_by_index(counts)
   (from, to) = if direction is :up { (counts, other) } else { (other, counts) }
   prove every row in 0..counts.size {
     range_list(0, width_of(counts)).sum(column => change(other, counts, direction, row, column))
       == 0
   } by {
-    sum_of_differences(
+    sums.sum_of_differences(
       width_of(counts),
       column => count_in(to, row, column),
       column => count_in(from, row, column),
@@ -136,7 +123,7 @@ proof fn changes_cancel(
   prove every column in 0..width_of(counts) {
     range_list(0, counts.size).sum(row => change(other, counts, direction, row, column)) == 0
   } by {
-    sum_of_differences(
+    sums.sum_of_differences(
       counts.size,
       row => count_in(to, row, column),
       row => count_in(from, row, column),
@@ -183,13 +170,13 @@ proof fn nothing_crosses_one_way(
     inside_sum(width, amount, has_column, row)
       <= -crossing(amount(row, cell.column), has_row(row), has_column(cell.column))
   } by {
-    term_within_sum(
+    sums.term_within_sum(
       width,
       column => crossing(amount(row, column), has_row(row), has_column(column)),
       cell.column,
     )
     prove columns.sum(column => only_if(has_row(row), amount(row, column))) == 0
-    sum_of_differences(
+    sums.sum_of_differences(
       width,
       column => only_if(has_row(row), amount(row, column)),
       column => only_if(has_column(column), amount(row, column)),
@@ -197,7 +184,7 @@ proof fn nothing_crosses_one_way(
     )
   }
 
-  term_within_sum(height, row => -inside_sum(width, amount, has_column, row), cell.row)
+  sums.term_within_sum(height, row => -inside_sum(width, amount, has_column, row), cell.row)
 }
 
 spec fn inside_sum(
@@ -207,20 +194,4 @@ spec fn inside_sum(
   row: Int,
 ) -> Int {
   range_list(0, width).sum(column => only_if(has_column(column), amount(row, column)))
-}
-
-pub proof fn term_within_sum(size: Int, term: fn(Int) -> Int, at: Int) {
-  require 0 <= at < size, every index in 0..size { term(index) >= 0 }
-  claim term(at) <= range_list(0, size).sum(term)
-}
-
-pub proof fn sum_of_differences(
-  size: Int,
-  a: fn(Int) -> Int,
-  b: fn(Int) -> Int,
-  difference: fn(Int) -> Int,
-) {
-  require every index in 0..size { difference(index) == a(index) - b(index) }
-  claim range_list(0, size).sum(difference)
-    == range_list(0, size).sum(a) - range_list(0, size).sum(b)
 }

@@ -187,7 +187,7 @@ proof fn rest_is_elsewhere(counts: [List<Int>], mask: [List<Mark>], cell: Cell) 
       column != cell.column and hidden_count(counts, mask, cell.row, column) > 0
     }
 
-  links.term_within_sum(
+  sums.term_within_sum(
     width_of(counts),
     column => hidden_count(counts, mask, cell.row, column),
     cell.column,
@@ -215,8 +215,8 @@ proof fn rest_is_visible(counts: [List<Int>], mask: [List<Mark>], row: Size) {
   claim visible_total(counts, mask, row) == counts[row].sum() - hidden_total(counts, mask, row)
   claim visible_total(counts, mask, row) >= 0
 
-  links.totals_by_index(counts)
-  links.sum_of_differences(
+  sums.totals_by_index(counts)
+  sums.sum_of_differences(
     width_of(counts),
     column => count_in(counts, row, column),
     column => hidden_count(counts, mask, row, column),
