@@ -1,6 +1,6 @@
 // Works out what a reader could: the least and the most that each cell can be.
 
-import ./grid { Cell, Mark, is_hidden, is_valid, same_shape, width_of }
+import ./grid { Cell, Mark, column_count_of, is_hidden, is_valid, same_shape }
 import ./links { Direction, Links }
 import ./moves
 import ./range { Range, are_exact, is_exact_row }
@@ -50,7 +50,7 @@ pub spec fn are_low_ends(
 
 // The low end of each range in one column.
 pub fn low_ends(counts: [List<Int>], mask: [List<Mark>], column: Size) -> List<Int> {
-  proved require is_valid(counts, mask) and column < width_of(counts)
+  proved require is_valid(counts, mask) and column < column_count_of(counts)
   claim never panics
   claim terminates
   claim result.size == counts.size and are_low_ends(result, counts, mask, column)

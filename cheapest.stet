@@ -2,7 +2,7 @@
 
 part proofs/frontier
 
-import ./grid { Cell, Mark, column_count, is_well_formed, widest, width_of }
+import ./grid { Cell, Mark, column_count, column_count_of, is_well_formed, widest }
 import ./links { Direction, Leg, Trail, are_movable, is_at_limit, is_loop, is_movable }
 import ./reader { is_inside }
 import ./spread { Spread }
@@ -58,7 +58,7 @@ fn cheapest_toward(
   while frontier.pop_cheapest() is some(Visit { line, cost }) {
     invariant trail.start == cell
       and frontier.is_searching(counts, widest(mask), direction, trail, none)
-    decreases counts.size + width_of(counts) - frontier.visit_count()
+    decreases counts.size + column_count_of(counts) - frontier.visit_count()
 
     spec visits = frontier.visit_count()
     match line {

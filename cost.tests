@@ -184,14 +184,14 @@ fn cells_marked(mask: [List<Mark>], wanted: Mark) -> Set<Cell> {
 }
 
 // Each count but one zero has a low bit of its own, so no two sets of cells cost the same.
-fn sample_without_ties(edit rng: random.Rng, height: Size, width: Size) -> Sample {
-  var sample = draw_sample(edit rng, height, width, 20, "..........xxxxP")
+fn sample_without_ties(edit rng: random.Rng, row_count: Size, column_count: Size) -> Sample {
+  var sample = draw_sample(edit rng, row_count, column_count, 20, "..........xxxxP")
   for row, edit counts in sample.counts {
     for column, edit count in counts {
-      count = (count << (height * width)) + (1 << (row * width + column))
+      count = (count << (row_count * column_count)) + (1 << (row * column_count + column))
     }
   }
 
-  sample.counts[rng.below(height)][rng.below(width)] = 0
+  sample.counts[rng.below(row_count)][rng.below(column_count)] = 0
   sample
 }

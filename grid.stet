@@ -24,15 +24,16 @@ pub type InputError =
   | width_below_one
   | no_such_column
 
-pub spec fn width_of<T: Exact>(rows: [List<T>]) -> Int {
+// The claims' own term for what the code gets from `column_count`.
+pub spec fn column_count_of<T: Exact>(rows: [List<T>]) -> Int {
   if rows.size == 0 { 0 } else { rows[0].size }
 }
 
-// Whether both are rectangles, with the same height and width.
+// Whether both are rectangles, with as many rows and columns as each other.
 pub spec fn same_shape<A: Exact, B: Exact>(a: [List<A>], b: [List<B>]) -> Bool {
-  a.size == b.size
-    and width_of(a) == width_of(b)
-    and every row in 0..a.size { a[row].size == width_of(a) and b[row].size == width_of(a) }
+  a.size == b.size and column_count_of(a) == column_count_of(b) and every row in 0..a.size {
+    a[row].size == column_count_of(a) and b[row].size == column_count_of(a)
+  }
 }
 
 pub spec fn is_well_formed(counts: [List<Int>], mask: [List<Mark>]) -> Bool {
@@ -107,9 +108,9 @@ pub fn validate(counts: [List<Int>], mask: [List<Mark>]) fails InputError {
   claim if succeeds { is_valid(counts, mask) }
   claim if fails InputError(fault) { has_fault(counts, mask, fault) }
 
-  width = column_count(counts)
-  if counts.any(row => row.size != width) { fail :ragged_rows }
-  if mask.size != counts.size or mask.any(row => row.size != width) { fail :wrong_mask_shape }
+  columns = column_count(counts)
+  if counts.any(row => row.size != columns) { fail :ragged_rows }
+  if mask.size != counts.size or mask.any(row => row.size != columns) { fail :wrong_mask_shape }
 
   var total = 0
   for row in 0..counts.size {

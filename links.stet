@@ -12,7 +12,7 @@
 
 part proofs/cuts, proofs/search
 
-import ./grid { Cell, Mark, column_count, is_hidden, same_shape, width_of }
+import ./grid { Cell, Mark, column_count, column_count_of, is_hidden, same_shape }
 import ./proofs/sums
 import ./reader { count_at, count_in, is_consistent, is_inside }
 
@@ -144,7 +144,7 @@ spec fn Trail.depth_before(self, column: Int) -> Int {
 }
 
 pub fn Trail.new(counts: [List<Int>], start: Cell) -> Trail {
-  proved require start.row < counts.size and start.column < width_of(counts)
+  proved require start.row < counts.size and start.column < column_count_of(counts)
 
   var column_before: List<Size?> = List.filled(counts.size, none)
   column_before[start.row] = start.column
@@ -227,8 +227,8 @@ pub type Links {
   pub readonly mask: List<List<Mark>>,
 }
   claim same_shape(@mask, @mask)
-  claim @columns_of.size == @mask.size and @rows_of.size == width_of(@mask)
-  claim are_below(@columns_of, width_of(@mask)) and are_below(@rows_of, @mask.size)
+  claim @columns_of.size == @mask.size and @rows_of.size == column_count_of(@mask)
+  claim are_below(@columns_of, column_count_of(@mask)) and are_below(@rows_of, @mask.size)
   claim every row in 0..@mask.size {
     every column in 0..@mask[row].size {
       if is_hidden(@mask, row, column) {

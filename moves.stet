@@ -2,7 +2,7 @@
 
 part proofs/loops
 
-import ./grid { Cell, Mark, is_hidden, is_valid, is_well_formed, totals_fit, width_of }
+import ./grid { Cell, Mark, column_count_of, is_hidden, is_valid, is_well_formed, totals_fit }
 import ./links { Direction, Leg, are_movable, goes_through, is_loop, is_movable }
 import ./reader { column_total, count_at, count_in, is_consistent, is_possible }
 
@@ -83,7 +83,7 @@ fn shift(
     invariant if at == legs.size { count_at(guess, cell) == count_at(old guess, cell) + amount }
 
     // Part way around, the first column is short by the amount, and the latest one has it.
-    invariant every column in 0..width_of(guess) {
+    invariant every column in 0..column_count_of(guess) {
       latest = if at == 0 { legs[0].entry } else { legs[at - 1].exit }
       column_total(guess, column)
         == column_total(old guess, column) + gain(column, legs[0].entry, latest, amount)
@@ -112,7 +112,7 @@ fn move_along(
   }
 
   claim reader.fits_rows(guess, old guess, mask)
-  claim every column in 0..width_of(guess) {
+  claim every column in 0..column_count_of(guess) {
     column_total(guess, column)
       == column_total(old guess, column) + gain(column, leg.entry, leg.exit, amount)
   }

@@ -4,14 +4,14 @@
 part proofs/ranking
 
 import ./audit
-import ./grid { Cell, Mark, is_valid, is_hidden, width_of }
+import ./grid { Cell, Mark, column_count_of, is_hidden, is_valid }
 import ./reader { count_in, is_consistent }
 
 // What the rows are ordered by.
 pub type SortKey = total | column(Int)
 
 pub spec fn SortKey.is_in(self, counts: [List<Int>]) -> Bool {
-  if self is :column(column) { 0 <= column < width_of(counts) } else { true }
+  if self is :column(column) { 0 <= column < column_count_of(counts) } else { true }
 }
 
 // A row's real total or count, whether or not it's hidden.
@@ -32,9 +32,9 @@ pub spec fn SortKey.is_visible(self, mask: [List<Mark>], row: Size) -> Bool {
   not (self is :column(column) and is_hidden(mask, row, column))
 }
 
-pub spec fn has_each_row_once(rows: [Size], height: Int) -> Bool {
-  rows.size == height and (every row in rows { row < height }) and every row: Size {
-    if row < height { rows.has(row) }
+pub spec fn has_each_row_once(rows: [Size], row_count: Int) -> Bool {
+  rows.size == row_count and (every row in rows { row < row_count }) and every row: Size {
+    if row < row_count { rows.has(row) }
   }
 }
 

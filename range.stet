@@ -1,6 +1,6 @@
 // The least and the most that a cell could be, and what it means for those to be exact.
 
-import ./grid { Cell, Mark, same_shape, width_of }
+import ./grid { Cell, Mark, column_count_of, same_shape }
 import ./reader { count_at, is_consistent, is_inside, is_possible }
 
 // Both ends are included.
@@ -30,7 +30,7 @@ pub spec fn is_exact_row(
   mask: [List<Mark>],
   row: Size,
 ) -> Bool {
-  in_row.size == width_of(counts) and every cell: Cell {
+  in_row.size == column_count_of(counts) and every cell: Cell {
     if cell.row == row and cell.column < in_row.size {
       in_row[cell.column].is_exact(counts, mask, cell)
     }

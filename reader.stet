@@ -2,7 +2,8 @@
 // of this runs.
 
 import ./grid {
-  Cell, Mark, is_hidden, is_well_formed, only_hides_shown_cells, same_shape, widest, width_of,
+  Cell, Mark, column_count_of, is_hidden, is_well_formed, only_hides_shown_cells, same_shape,
+  widest,
 }
 
 pub spec fn count_in(counts: [List<Int>], row: Int, column: Int) -> Int {
@@ -23,7 +24,7 @@ pub spec fn column_total(counts: [List<Int>], column: Int) -> Int {
 
 // Whether `other` could be the real table, for all that a reader knows.
 pub spec fn is_consistent(other: [List<Int>], counts: [List<Int>], mask: [List<Mark>]) -> Bool {
-  fits_rows(other, counts, mask) and every column in 0..width_of(counts) {
+  fits_rows(other, counts, mask) and every column in 0..column_count_of(counts) {
     column_total(other, column) == column_total(counts, column)
   }
 }
@@ -35,7 +36,7 @@ pub spec fn fits_rows(other: [List<Int>], counts: [List<Int>], mask: [List<Mark>
     and same_shape(other, counts)
     and (every row in 0..counts.size { other[row].sum() == counts[row].sum() })
     and every row in 0..counts.size {
-      every column in 0..width_of(counts) {
+      every column in 0..column_count_of(counts) {
         mask[row][column].hides() or other[row][column] == counts[row][column]
       }
     }

@@ -36,21 +36,24 @@ pub data Sample { counts: List<List<Int>>, mask: List<List<Mark>> }
 pub fn small_sample(seed: u64, letters: Str) -> Sample {
   var rng = random.new(seed)
   shapes = [(1, 3), (3, 1), (2, 2), (2, 4), (4, 2), (3, 3), (3, 3), (3, 4), (4, 3)]
-  (height, width) = shapes[rng.below(shapes.size)]
-  draw_sample(edit rng, height, width, 3, letters)
+  (row_count, column_count) = shapes[rng.below(shapes.size)]
+  draw_sample(edit rng, row_count, column_count, 3, letters)
 }
 
 pub fn draw_sample(
   edit rng: random.Rng,
-  height: Size,
-  width: Size,
+  row_count: Size,
+  column_count: Size,
   max_count: Size,
   letters: Str,
 ) -> Sample {
   Sample {
-    counts: List.filled_by(height, _ => List.filled_by(width, _ => Int(rng.below(max_count + 1)))),
-    mask: List.filled_by(height, _ => {
-      List.filled_by(width, _ => mark_of(letters[rng.below(letters.size)]))
+    counts: List.filled_by(
+      row_count,
+      _ => List.filled_by(column_count, _ => Int(rng.below(max_count + 1))),
+    ),
+    mask: List.filled_by(row_count, _ => {
+      List.filled_by(column_count, _ => mark_of(letters[rng.below(letters.size)]))
     }),
   }
 }

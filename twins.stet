@@ -3,7 +3,7 @@
 
 part proofs/trades
 
-import ./grid { Cell, Mark, is_hidden, is_valid, width_of }
+import ./grid { Cell, Mark, column_count_of, is_hidden, is_valid }
 import ./moves
 import ./proofs/sums
 import ./range { Range, is_exact_row }
@@ -12,7 +12,7 @@ import ./reader { count_at, count_in, is_consistent, is_possible }
 // The number of people in a row's hidden cells.
 spec fn hidden_total(counts: [List<Int>], mask: [List<Mark>], row: Int) -> Int {
   opaque
-  range_list(0, width_of(counts)).sum(column => hidden_count(counts, mask, row, column))
+  range_list(0, column_count_of(counts)).sum(column => hidden_count(counts, mask, row, column))
 }
 
 spec fn hidden_count(counts: [List<Int>], mask: [List<Mark>], row: Int, column: Int) -> Int {
@@ -20,7 +20,7 @@ spec fn hidden_count(counts: [List<Int>], mask: [List<Mark>], row: Int, column: 
 }
 
 spec fn are_twins(mask: [List<Mark>], row: Size, twin: Size) -> Bool {
-  row < mask.size and twin < mask.size and every column in 0..width_of(mask) {
+  row < mask.size and twin < mask.size and every column in 0..column_count_of(mask) {
     is_hidden(mask, row, column) == is_hidden(mask, twin, column)
   }
 }

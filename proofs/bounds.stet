@@ -12,7 +12,7 @@ spec fn is_blank(counts: [List<Int>], mask: [List<Mark>]) -> Bool {
 proof fn totals_are_bounded(counts: [List<Int>], mask: [List<Mark>]) {
   require is_well_formed(counts, mask)
   claim every row in counts { 0 <= row.sum() <= grand_total(counts) }
-  claim every column in 0..grid.width_of(counts) {
+  claim every column in 0..grid.column_count_of(counts) {
     0 <= column_total(counts, column) <= grand_total(counts)
   }
 }

@@ -16,7 +16,7 @@ pub spec fn is_blocking_cut(
   has_column: fn(Int) -> Bool,
 ) -> Bool {
   has_row(cell.row) and not has_column(cell.column) and every row in 0..counts.size {
-    every column in 0..width_of(counts) {
+    every column in 0..column_count_of(counts) {
       if has_row(row) != has_column(column) and (row != cell.row or column != cell.column) {
         not is_movable(
           counts,
@@ -50,7 +50,7 @@ pub proof fn cut_is_a_limit(
     if change(other, counts, direction, cell.row, cell.column) > 0 {
       changes_cancel(other, counts, mask, direction)
       prove every row in 0..counts.size {
-        every column in 0..width_of(counts) {
+        every column in 0..column_count_of(counts) {
           crossing(change(other, counts, direction, row, column), has_row(row), has_column(column))
             >= 0
         }
@@ -58,7 +58,7 @@ pub proof fn cut_is_a_limit(
 
       nothing_crosses_one_way(
         counts.size,
-        width_of(counts),
+        column_count_of(counts),
         (row, column) => change(other, counts, direction, row, column),
         has_row,
         has_column,
@@ -97,11 +97,12 @@ proof fn changes_cancel(
 ) {
   require is_consistent(other, counts, mask)
   claim every row in 0..counts.size {
-    range_list(0, width_of(counts)).sum(column => change(other, counts, direction, row, column))
+    range_list(0, column_count_of(counts))
+        .sum(column => change(other, counts, direction, row, column))
       == 0
   }
 
-  claim every column in 0..width_of(counts) {
+  claim every column in 0..column_count_of(counts) {
     range_list(0, counts.size).sum(row => change(other, counts, direction, row, column)) == 0
   }
 
@@ -109,18 +110,19 @@ proof fn changes_cancel(
   sums.totals_by_index(counts)
   (from, to) = if direction is :up { (counts, other) } else { (other, counts) }
   prove every row in 0..counts.size {
-    range_list(0, width_of(counts)).sum(column => change(other, counts, direction, row, column))
+    range_list(0, column_count_of(counts))
+        .sum(column => change(other, counts, direction, row, column))
       == 0
   } by {
     sums.sum_of_differences(
-      width_of(counts),
+      column_count_of(counts),
       column => count_in(to, row, column),
       column => count_in(from, row, column),
       column => change(other, counts, direction, row, column),
     )
   }
 
-  prove every column in 0..width_of(counts) {
+  prove every column in 0..column_count_of(counts) {
     range_list(0, counts.size).sum(row => change(other, counts, direction, row, column)) == 0
   } by {
     sums.sum_of_differences(
@@ -134,64 +136,74 @@ proof fn changes_cancel(
 
 // If every row and column of amounts adds up to 0, and none enters a cut, then none leaves it.
 proof fn nothing_crosses_one_way(
-  height: Int,
-  width: Int,
+  row_count: Int,
+  column_count: Int,
   amount: fn(Int, Int) -> Int,
   has_row: fn(Int) -> Bool,
   has_column: fn(Int) -> Bool,
   cell: Cell,
 ) {
-  require cell.row < height, cell.column < width
-  require every row in 0..height { range_list(0, width).sum(column => amount(row, column)) == 0 }
-  require every column in 0..width { range_list(0, height).sum(row => amount(row, column)) == 0 }
-  require every row in 0..height {
-    every column in 0..width {
+  require cell.row < row_count, cell.column < column_count
+  require every row in 0..row_count {
+    range_list(0, column_count).sum(column => amount(row, column)) == 0
+  }
+
+  require every column in 0..column_count {
+    range_list(0, row_count).sum(row => amount(row, column)) == 0
+  }
+
+  require every row in 0..row_count {
+    every column in 0..column_count {
       crossing(amount(row, column), has_row(row), has_column(column)) >= 0
     }
   }
 
   claim crossing(amount(cell.row, cell.column), has_row(cell.row), has_column(cell.column)) == 0
 
-  rows = range_list(0, height)
-  columns = range_list(0, width)
+  rows = range_list(0, row_count)
+  columns = range_list(0, column_count)
 
   // The cut's columns add up to 0, even when they're added a row at a time.
   sum_by_rows_or_columns(
     rows,
     columns,
     (row, column) => only_if(has_column(column), amount(row, column)),
-    row => inside_sum(width, amount, has_column, row),
+    row => inside_sum(column_count, amount, has_column, row),
     _ => 0,
   )
-  prove rows.sum(row => inside_sum(width, amount, has_column, row)) == 0
+  prove rows.sum(row => inside_sum(column_count, amount, has_column, row)) == 0
 
   // No row adds to that sum, and any amount that leaves the cut takes away from it.
-  prove every row in 0..height {
-    inside_sum(width, amount, has_column, row)
+  prove every row in 0..row_count {
+    inside_sum(column_count, amount, has_column, row)
       <= -crossing(amount(row, cell.column), has_row(row), has_column(cell.column))
   } by {
     sums.term_within_sum(
-      width,
+      column_count,
       column => crossing(amount(row, column), has_row(row), has_column(column)),
       cell.column,
     )
     prove columns.sum(column => only_if(has_row(row), amount(row, column))) == 0
     sums.sum_of_differences(
-      width,
+      column_count,
       column => only_if(has_row(row), amount(row, column)),
       column => only_if(has_column(column), amount(row, column)),
       column => crossing(amount(row, column), has_row(row), has_column(column)),
     )
   }
 
-  sums.term_within_sum(height, row => -inside_sum(width, amount, has_column, row), cell.row)
+  sums.term_within_sum(
+    row_count,
+    row => -inside_sum(column_count, amount, has_column, row),
+    cell.row,
+  )
 }
 
 spec fn inside_sum(
-  width: Int,
+  column_count: Int,
   amount: fn(Int, Int) -> Int,
   has_column: fn(Int) -> Bool,
   row: Int,
 ) -> Int {
-  range_list(0, width).sum(column => only_if(has_column(column), amount(row, column)))
+  range_list(0, column_count).sum(column => only_if(has_column(column), amount(row, column)))
 }

@@ -50,8 +50,8 @@ spec fn Frontier.is_searching(
   start = trail.start
   @rows.size == counts.size
     and trail.column_before.size == counts.size
-    and @columns.size == width_of(counts)
-    and trail.row_before.size == width_of(counts)
+    and @columns.size == column_count_of(counts)
+    and trail.row_before.size == column_count_of(counts)
     and trail.has_only_movable_cells(counts, mask, direction)
     and @columns[start.column] is not :visited
     and (every row, before in trail.column_before {
@@ -63,7 +63,7 @@ spec fn Frontier.is_searching(
         and if before is some(row) { @rows[row] is :visited and @rows[start.row] is :visited }
     })
     and (every row in 0..counts.size {
-      every column in 0..width_of(counts) {
+      every column in 0..column_count_of(counts) {
         if @rows[row] is :visited
             and not (busy is some(:row(each)) and each == row)
             and (row != start.row or column != start.column)
@@ -72,7 +72,7 @@ spec fn Frontier.is_searching(
         }
       }
     })
-    and every column in 0..width_of(counts) {
+    and every column in 0..column_count_of(counts) {
       every row in 0..counts.size {
         if @columns[column] is :visited
             and not (busy is some(:column(each)) and each == column)

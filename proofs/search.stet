@@ -31,7 +31,7 @@ spec fn Links.is_searching(
 ) -> Bool {
   start = trail.start
   trail.column_before.size == counts.size
-    and trail.row_before.size == width_of(counts)
+    and trail.row_before.size == column_count_of(counts)
     and trail.has_only_movable_cells(counts, @mask, direction)
     and (every row in queue { trail.has_row(row) })
     and not trail.has_column(start.column)
@@ -44,14 +44,14 @@ spec fn Links.is_searching(
       }
     })
     and (every at in 0..done {
-      every column in 0..width_of(counts) {
+      every column in 0..column_count_of(counts) {
         if column != start.column
             and is_movable(counts, @mask, queue[at], column, direction.opposite()) {
           trail.has_column(column)
         }
       }
     })
-    and every column in 0..width_of(counts) {
+    and every column in 0..column_count_of(counts) {
       every row in 0..counts.size {
         if not (busy_column is some(busy) and busy == column)
             and trail.has_column(column)

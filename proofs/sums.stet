@@ -1,16 +1,16 @@
 // Facts about sums, which the proofs of cuts and of trades share.
 
-import ../grid { same_shape, width_of }
+import ../grid { column_count_of, same_shape }
 import ../reader { column_total, count_in }
 
 pub proof fn totals_by_index(counts: [List<Int>]) {
   require same_shape(counts, counts)
   claim every row in 0..counts.size {
-    range_list(0, width_of(counts)).sum(column => count_in(counts, row, column))
+    range_list(0, column_count_of(counts)).sum(column => count_in(counts, row, column))
       == counts[row].sum()
   }
 
-  claim every column in 0..width_of(counts) {
+  claim every column in 0..column_count_of(counts) {
     range_list(0, counts.size).sum(row => count_in(counts, row, column))
       == column_total(counts, column)
   }

@@ -57,8 +57,8 @@ func TestTotalsInAFileAreLeftOutOrRefused(t *testing.T) {
 		}
 
 		// Keep the row of totals, the column or both, in any position.
-		height, width, kept := len(records)-1, len(records[0])-1, pick(random, "row", "column", "both")
-		row, column := 1+random.Intn(height), 1+random.Intn(width)
+		rows, columns, kept := len(records)-1, len(records[0])-1, pick(random, "row", "column", "both")
+		row, column := 1+random.Intn(rows), 1+random.Intn(columns)
 		records = moveOrDropLast(records, row, kept != "column")
 		for i, record := range records {
 			records[i] = moveOrDropLast(record, column, kept != "row")
