@@ -2,7 +2,7 @@
 
 part proofs/frontier
 
-import ./grid { Cell, Mark, column_count, column_count_of, is_well_formed, widest }
+import ./grid { Cell, Mark, column_count, column_count_of, is_well_formed, most_hidden }
 import ./links { Direction, Leg, Trail, are_movable, is_at_limit, is_loop, is_movable }
 import ./reader { is_inside }
 import ./spread { Spread }
@@ -24,10 +24,10 @@ pub fn cheapest_loop(spread: Spread, mask: [List<Mark>], cell: Cell) -> PricedLo
   claim never panics
   claim terminates
   claim if result is some(found) {
-    is_loop(found.legs, cell) and spread.can_move(found.legs, widest(mask), found.direction)
+    is_loop(found.legs, cell) and spread.can_move(found.legs, most_hidden(mask), found.direction)
   }
 
-  claim if result is none { spread.is_stuck(widest(mask), cell) }
+  claim if result is none { spread.is_stuck(most_hidden(mask), cell) }
 
   // A shown cell has never moved, so it costs the same in either table.
   up = cheapest_toward(spread.high, mask, cell, :up)
@@ -46,10 +46,10 @@ fn cheapest_toward(
   claim never panics
   claim terminates
   claim if result is some(found) {
-    is_loop(found.legs, cell) and are_movable(found.legs, counts, widest(mask), direction)
+    is_loop(found.legs, cell) and are_movable(found.legs, counts, most_hidden(mask), direction)
   }
 
-  claim if result is none { is_at_limit(counts, widest(mask), cell, direction) }
+  claim if result is none { is_at_limit(counts, most_hidden(mask), cell, direction) }
 
   if not direction.can_move(counts[cell.row][cell.column]) { return none }
 
@@ -57,18 +57,18 @@ fn cheapest_toward(
   _ = frontier.offer(:row(cell.row), Cost {})
   while frontier.pop_cheapest() is some(Visit { line, cost }) {
     invariant trail.start == cell
-      and frontier.is_searching(counts, widest(mask), direction, trail, none)
+      and frontier.is_searching(counts, most_hidden(mask), direction, trail, none)
     decreases counts.size + column_count_of(counts) - frontier.visit_count()
 
     spec visits = frontier.visit_count()
     match line {
       :row(row) => for column, count in counts[row] {
         invariant trail.start == cell
-          and frontier.is_searching(counts, widest(mask), direction, trail, line)
+          and frontier.is_searching(counts, most_hidden(mask), direction, trail, line)
         invariant frontier.visit_count() == visits and frontier.rows[row] is :visited
         invariant every seen in 0..column {
           if (row != cell.row or seen != cell.column)
-              and is_movable(counts, widest(mask), row, seen, direction.opposite()) {
+              and is_movable(counts, most_hidden(mask), row, seen, direction.opposite()) {
             trail.has_column(seen)
           }
         }
@@ -84,10 +84,10 @@ fn cheapest_toward(
       }
       :column(column) => for row in 0..counts.size {
         invariant trail.start == cell
-          and frontier.is_searching(counts, widest(mask), direction, trail, line)
+          and frontier.is_searching(counts, most_hidden(mask), direction, trail, line)
         invariant frontier.visit_count() == visits and frontier.columns[column] is :visited
         invariant every seen in 0..row {
-          if is_movable(counts, widest(mask), seen, column, direction) { trail.has_row(seen) }
+          if is_movable(counts, most_hidden(mask), seen, column, direction) { trail.has_row(seen) }
         }
 
         // Reading down a column is slow, so this doesn't wait for `offer` to turn the row away.
@@ -101,7 +101,7 @@ fn cheapest_toward(
 
   proof links.cut_is_a_limit(
     counts,
-    widest(mask),
+    most_hidden(mask),
     cell,
     direction,
     row => trail.has_row(row),

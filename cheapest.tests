@@ -49,9 +49,9 @@ test "no mask protects the cell at less cost" (seed: u64) {
   var mask = copy sample.mask
   mask[0][0] = :hidden
 
-  costs = model.wider_masks(mask)
-    .filter(wider => not audit.is_exposed(sample.counts, wider, at(0, 0)))
-    .map(wider => hidden_cost(sample.counts, wider))
+  costs = model.masks_hiding_more(mask)
+    .filter(more_hidden => not audit.is_exposed(sample.counts, more_hidden, at(0, 0)))
+    .map(more_hidden => hidden_cost(sample.counts, more_hidden))
   expect with_loop(sample.counts, mask).map(found => hidden_cost(sample.counts, found))
     == costs.min()
 }

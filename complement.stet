@@ -6,7 +6,7 @@ part proofs/plan
 
 import ./cheapest { cheapest_loop }
 import ./grid {
-  Cell, Mark, hidden_cells, is_hidden, is_valid, only_hides_shown_cells, same_shape, widest,
+  Cell, Mark, hidden_cells, is_hidden, is_valid, most_hidden, only_hides_shown_cells, same_shape,
 }
 import ./links { Leg, Links, cells_of, goes_through, is_remarked }
 import ./reader { count_at, has_width, is_in_doubt, is_inside, is_safe }
@@ -47,7 +47,7 @@ pub fn choose(counts: [List<Int>], mask: [List<Mark>], widths: [List<Int>]) -> L
   for at, cell in cells {
     invariant plan.is_for(counts, mask, widths) and plan.hides_its_extras()
     invariant every done in cells[..at] {
-      has_width(counts, widest(mask), done, min(greatest_width, count_at(widths, done)))
+      has_width(counts, most_hidden(mask), done, min(greatest_width, count_at(widths, done)))
     }
 
     invariant if stuck is some(first) {
@@ -119,11 +119,11 @@ pub spec fn has_no_spare_cell(
   widths: [List<Int>],
   mask: [List<Mark>],
 ) -> Bool {
-  every narrower: List<List<Mark>> {
-    if only_hides_shown_cells(given, narrower)
-        and only_hides_shown_cells(narrower, mask)
-        and gives_widths(counts, given, widths, narrower) {
-      narrower == mask
+  every less_hidden: List<List<Mark>> {
+    if only_hides_shown_cells(given, less_hidden)
+        and only_hides_shown_cells(less_hidden, mask)
+        and gives_widths(counts, given, widths, less_hidden) {
+      less_hidden == mask
     }
   }
 }
@@ -144,10 +144,10 @@ pub spec fn TooNarrow.is_right(
 
 pub spec fn is_first_exposed(counts: [List<Int>], mask: [List<Mark>], cell: Cell) -> Bool {
   is_hidden(mask, cell.row, cell.column)
-    and not is_in_doubt(counts, widest(mask), cell)
+    and not is_in_doubt(counts, most_hidden(mask), cell)
     and every earlier: Cell {
       if earlier.comes_before(cell) and is_hidden(mask, earlier.row, earlier.column) {
-        is_in_doubt(counts, widest(mask), earlier)
+        is_in_doubt(counts, most_hidden(mask), earlier)
       }
     }
 }
@@ -160,7 +160,7 @@ spec fn is_too_narrow(
   cell: Cell,
 ) -> Bool {
   is_hidden(mask, cell.row, cell.column)
-    and not has_width(counts, widest(mask), cell, count_at(widths, cell))
+    and not has_width(counts, most_hidden(mask), cell, count_at(widths, cell))
 }
 
 pub spec fn is_first_too_narrow(
@@ -182,7 +182,7 @@ pub spec fn is_greatest_width(
 ) -> Bool {
   is_a_limit(counts, mask, widths, width) and every cell: Cell {
     if is_hidden(mask, cell.row, cell.column) {
-      has_width(counts, widest(mask), cell, min(width, count_at(widths, cell)))
+      has_width(counts, most_hidden(mask), cell, min(width, count_at(widths, cell)))
     }
   }
 }
@@ -197,7 +197,7 @@ spec fn is_a_limit(
   limit >= 1 and any cell: Cell {
     is_hidden(mask, cell.row, cell.column)
       and count_at(widths, cell) > limit
-      and not has_width(counts, widest(mask), cell, limit + 1)
+      and not has_width(counts, most_hidden(mask), cell, limit + 1)
   }
 }
 
@@ -248,9 +248,9 @@ fn Plan.close_loops(edit self, cell: Cell, width: Int) -> Int {
   claim terminates
   claim @has_inputs_of(old self) and @hides_its_extras() and identical(@supports, old @supports)
   claim @spread.fits(@links.mask) and result == @spread.gap(cell)
-  claim result >= 0 and has_width(@spread.counts, widest(@given), cell, result)
-  claim result >= width or not has_width(@spread.counts, widest(@given), cell, result + 1)
-  claim result >= min(width, 1) or not is_in_doubt(@spread.counts, widest(@given), cell)
+  claim result >= 0 and has_width(@spread.counts, most_hidden(@given), cell, result)
+  claim result >= width or not has_width(@spread.counts, most_hidden(@given), cell, result + 1)
+  claim result >= min(width, 1) or not is_in_doubt(@spread.counts, most_hidden(@given), cell)
 
   @spread.reset()
   @spread.widen(@links, cell, width)
@@ -265,16 +265,16 @@ fn Plan.close_loops(edit self, cell: Cell, width: Int) -> Int {
     @spread.widen(@links, cell, width)
   }
 
-  proof grid.same_widest(@given, @links.mask)
-  proof spread.still_fits(@spread, @links.mask, widest(@given))
-  proof spread.gap_is_reached(@spread, widest(@given), cell, @spread.gap(cell))
-  proof spread.stuck_gap_is_all(@spread, widest(@given), cell, @spread.gap(cell) + 1)
-  proof spread.no_gap_is_no_doubt(@spread, widest(@given), cell)
+  proof grid.same_most_hidden(@given, @links.mask)
+  proof spread.still_fits(@spread, @links.mask, most_hidden(@given))
+  proof spread.gap_is_reached(@spread, most_hidden(@given), cell, @spread.gap(cell))
+  proof spread.stuck_gap_is_all(@spread, most_hidden(@given), cell, @spread.gap(cell) + 1)
+  proof spread.no_gap_is_no_doubt(@spread, most_hidden(@given), cell)
   @spread.width(cell)
 }
 
 fn Plan.hide_loop(edit self, legs: [Leg]) {
-  proved require @hides_its_extras() and hides_legs(widest(@links.mask), legs)
+  proved require @hides_its_extras() and hides_legs(most_hidden(@links.mask), legs)
   claim never panics
   claim @has_inputs_of(old self) and @hides_its_extras() and identical(@supports, old @supports)
   claim identical(@spread, old @spread)

@@ -31,26 +31,26 @@ test "cells that a later loop makes unnecessary are given back" {
 test "the chosen cells are enough, and none of them can be spared" (seed: u64) {
   var rng = random.new(seed)
   Sample { counts, mask } = draw_sample(edit rng, 8, 7, 9, each("........xP", "....xPPPP"))
-  wider = choose_for_two_values(counts, mask) catch stuck {
-    var widest_mask = copy mask
-    for edit row in widest_mask {
+  more_hidden = choose_for_two_values(counts, mask) catch stuck {
+    var most_hidden_mask = copy mask
+    for edit row in most_hidden_mask {
       for edit mark in row {
         if mark is :shown { mark = :hidden }
       }
     }
 
-    expect audit.is_exposed(counts, widest_mask, stuck.cell)
+    expect audit.is_exposed(counts, most_hidden_mask, stuck.cell)
     return
   }
 
-  expect are_protected(counts, wider, hidden_cells(wider))
+  expect are_protected(counts, more_hidden, hidden_cells(more_hidden))
 
-  for extra in hidden_cells(wider) {
+  for extra in hidden_cells(more_hidden) {
     if mask[extra.row][extra.column] is :hidden { continue }
 
-    var narrower = copy wider
-    narrower[extra.row][extra.column] = :shown
-    expect not are_protected(counts, narrower, hidden_cells(mask))
+    var less_hidden = copy more_hidden
+    less_hidden[extra.row][extra.column] = :shown
+    expect not are_protected(counts, less_hidden, hidden_cells(mask))
   }
 }
 

@@ -74,13 +74,14 @@ fn least_people_at(counts: [List<Int>], width: Int, mask: [List<Mark>]) -> Int? 
   for cell in guarded { required[cell.row][cell.column] = :hidden }
 
   most = audited_widths(counts, mask.map(row => row.map(_ => Mark.hidden)))
-  for wider in model.wider_masks(required).sorted_by(wider => added_people(counts, mask, wider)) {
-    widths = audited_widths(counts, wider)
-    if grid.hidden_cells(wider).all(cell => widths[cell.row][cell.column] > 0)
+  for more_hidden in model.masks_hiding_more(required)
+      .sorted_by(more_hidden => added_people(counts, mask, more_hidden)) {
+    widths = audited_widths(counts, more_hidden)
+    if grid.hidden_cells(more_hidden).all(cell => widths[cell.row][cell.column] > 0)
         and guarded.all(
           cell => widths[cell.row][cell.column] >= min(width, most[cell.row][cell.column])
         ) {
-      return added_people(counts, mask, wider)
+      return added_people(counts, mask, more_hidden)
     }
   }
 
@@ -128,8 +129,8 @@ fn plain_choice(counts: [List<Int>], mask: [List<Mark>]) -> Set<Cell>? {
 fn least_people(counts: [List<Int>], mask: [List<Mark>]) -> Int? {
   loops = all_loops(counts, mask)
   needed = cells_marked(mask, :hidden)
-  model.wider_masks(mask)
-    .map(wider => cells_marked(wider, :hidden))
+  model.masks_hiding_more(mask)
+    .map(more_hidden => cells_marked(more_hidden, :hidden))
     .filter(hidden => protects(loops, hidden, needed))
     .map(hidden => cost(counts, hidden.difference(needed)).0)
     .min()

@@ -57,7 +57,7 @@ pub spec fn only_hides_shown_cells(before: [List<Mark>], after: [List<Mark>]) ->
 }
 
 // The mask with every cell hidden that may be.
-pub spec fn widest(mask: [List<Mark>]) -> [List<Mark>] {
+pub spec fn most_hidden(mask: [List<Mark>]) -> [List<Mark>] {
   opaque
 
   claim result.size == mask.size
@@ -71,9 +71,9 @@ pub spec fn widest(mask: [List<Mark>]) -> [List<Mark>] {
   mask.map(row => row.map(mark => if mark is :public { mark } else { Mark.hidden }))
 }
 
-pub proof fn same_widest(mask: [List<Mark>], wider: [List<Mark>]) {
-  require only_hides_shown_cells(mask, wider)
-  claim widest(mask) == widest(wider)
+pub proof fn same_most_hidden(mask: [List<Mark>], more_hidden: [List<Mark>]) {
+  require only_hides_shown_cells(mask, more_hidden)
+  claim most_hidden(mask) == most_hidden(more_hidden)
 }
 
 pub spec fn grand_total(counts: [List<Int>]) -> Int { counts.sum(row => row.sum()) }

@@ -50,14 +50,14 @@ fn is_within(sums: [Int], totals: [Int]) -> Bool {
 }
 
 // Every way to hide some more of the cells that are shown, including none of them.
-pub fn wider_masks(mask: [List<Mark>]) -> List<List<List<Mark>>> {
+pub fn masks_hiding_more(mask: [List<Mark>]) -> List<List<List<Mark>>> {
   var masks: List<List<List<Mark>>> = [copy mask]
   for row, marks in mask {
     for column, mark in marks {
       if mark is not :shown { continue }
 
       var with_cell = copy masks
-      for edit wider in with_cell { wider[row][column] = :hidden }
+      for edit more_hidden in with_cell { more_hidden[row][column] = :hidden }
       masks.append(with_cell)
     }
   }

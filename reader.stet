@@ -1,10 +1,7 @@
 // What a reader can work out from a published table. The claims are stated in these terms, and none
 // of this runs.
 
-import ./grid {
-  Cell, Mark, column_count_of, is_hidden, is_well_formed, only_hides_shown_cells, same_shape,
-  widest,
-}
+import ./grid { Cell, Mark, column_count_of, is_hidden, is_well_formed, same_shape }
 
 pub spec fn count_in(counts: [List<Int>], row: Int, column: Int) -> Int {
   if 0 <= row < counts.size { counts[row].get(column) else 0 } else { 0 }
@@ -75,10 +72,10 @@ pub spec fn has_width(counts: [List<Int>], mask: [List<Mark>], cell: Cell, width
   }
 }
 
-pub spec fn hides_as_much(wider: [List<Mark>], mask: [List<Mark>]) -> Bool {
-  same_shape(mask, wider) and every row in 0..mask.size {
+pub spec fn hides_as_much(more_hidden: [List<Mark>], mask: [List<Mark>]) -> Bool {
+  same_shape(mask, more_hidden) and every row in 0..mask.size {
     every column, mark in mask[row] {
-      if mark.hides() { wider[row][column].hides() }
+      if mark.hides() { more_hidden[row][column].hides() }
     }
   }
 }
@@ -99,25 +96,25 @@ pub proof fn guess_allows_no_more(
 pub proof fn hiding_more_keeps_doubt(
   counts: [List<Int>],
   mask: [List<Mark>],
-  wider: [List<Mark>],
+  more_hidden: [List<Mark>],
   cell: Cell,
 ) {
-  require hides_as_much(wider, mask)
-  claim if is_in_doubt(counts, mask, cell) { is_in_doubt(counts, wider, cell) }
+  require hides_as_much(more_hidden, mask)
+  claim if is_in_doubt(counts, mask, cell) { is_in_doubt(counts, more_hidden, cell) }
 }
 
 pub proof fn hiding_more_keeps_width(
   counts: [List<Int>],
   mask: [List<Mark>],
-  wider: [List<Mark>],
+  more_hidden: [List<Mark>],
   cell: Cell,
   width: Int,
 ) {
-  require hides_as_much(wider, mask)
-  claim if has_width(counts, mask, cell, width) { has_width(counts, wider, cell, width) }
+  require hides_as_much(more_hidden, mask)
+  claim if has_width(counts, mask, cell, width) { has_width(counts, more_hidden, cell, width) }
 
   prove every other: List<List<Int>> {
-    if is_consistent(other, counts, mask) { is_consistent(other, counts, wider) }
+    if is_consistent(other, counts, mask) { is_consistent(other, counts, more_hidden) }
   }
 }
 

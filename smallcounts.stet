@@ -8,7 +8,9 @@ part proofs/rules
 import ./audit
 import ./complement
 import ./goals { goal_of, is_guarded }
-import ./grid { grand_total, is_hidden, is_well_formed, only_hides_shown_cells, same_shape, widest }
+import ./grid {
+  grand_total, is_hidden, is_well_formed, most_hidden, only_hides_shown_cells, same_shape,
+}
 import ./order
 import ./range { are_exact }
 import ./reader { count_at, has_width, is_consistent, is_in_doubt, is_inside, is_safe }
@@ -63,22 +65,22 @@ export fn protect(
 
   // No added cell can be spared, alone or with others.
   claim if succeeds {
-    every narrower: List<List<Mark>> {
-      if only_hides_shown_cells(old mask, narrower)
-          and only_hides_shown_cells(narrower, mask)
-          and hides_small_counts(counts, threshold, narrower)
-          and is_safe(counts, narrower) {
-        narrower == mask
+    every less_hidden: List<List<Mark>> {
+      if only_hides_shown_cells(old mask, less_hidden)
+          and only_hides_shown_cells(less_hidden, mask)
+          and hides_small_counts(counts, threshold, less_hidden)
+          and is_safe(counts, less_hidden) {
+        less_hidden == mask
       }
     }
   }
 
   // A table is refused only if no mask could protect it.
   claim if fails Refusal(_) {
-    every wider: List<List<Mark>> {
-      not (only_hides_shown_cells(old mask, wider)
-        and hides_small_counts(counts, threshold, wider)
-        and is_safe(counts, wider))
+    every more_hidden: List<List<Mark>> {
+      not (only_hides_shown_cells(old mask, more_hidden)
+        and hides_small_counts(counts, threshold, more_hidden)
+        and is_safe(counts, more_hidden))
     }
   }
 
@@ -125,17 +127,19 @@ export fn protect_to_width(
 
   // No added cell can be spared, alone or with others.
   claim if succeeds {
-    every narrower: List<List<Mark>> {
-      if protects(counts, threshold, width, old mask, narrower)
-          and only_hides_shown_cells(narrower, mask) {
-        narrower == mask
+    every less_hidden: List<List<Mark>> {
+      if protects(counts, threshold, width, old mask, less_hidden)
+          and only_hides_shown_cells(less_hidden, mask) {
+        less_hidden == mask
       }
     }
   }
 
   // A table is refused only if no mask could protect it.
   claim if fails WidthRefusal(_) {
-    every wider: List<List<Mark>> { not protects(counts, threshold, width, old mask, wider) }
+    every more_hidden: List<List<Mark>> {
+      not protects(counts, threshold, width, old mask, more_hidden)
+    }
   }
 
   // The refusals of `protect` come first, and then the first cell whose goal needs a public one.
@@ -345,7 +349,8 @@ spec fn is_unprotectable(
   mask: [List<Mark>],
   cell: Cell,
 ) -> Bool {
-  has_to_be_hidden(counts, threshold, mask, cell) and not is_in_doubt(counts, widest(mask), cell)
+  has_to_be_hidden(counts, threshold, mask, cell)
+    and not is_in_doubt(counts, most_hidden(mask), cell)
 }
 
 spec fn is_first_unprotectable(
@@ -368,7 +373,7 @@ spec fn is_held_back(
   cell: Cell,
 ) -> Bool {
   is_guarded(counts, threshold, mask, cell)
-    and not has_width(counts, widest(mask), cell, goal_of(counts, width, cell))
+    and not has_width(counts, most_hidden(mask), cell, goal_of(counts, width, cell))
 }
 
 spec fn is_first_held_back(
@@ -430,8 +435,9 @@ fn with_small_counts_hidden(
   }
 
   claim if fails {
-    every wider: List<List<Mark>> {
-      not (only_hides_shown_cells(mask, wider) and hides_small_counts(counts, threshold, wider))
+    every more_hidden: List<List<Mark>> {
+      not (only_hides_shown_cells(mask, more_hidden)
+        and hides_small_counts(counts, threshold, more_hidden))
     }
   }
 

@@ -180,8 +180,8 @@ fn model_refusal(counts: [List<Int>], mask: [List<Mark>]) -> Refusal? {
 fn model_reason(counts: [List<Int>], mask: [List<Mark>], cell: Cell) -> Reason? {
   if mask[cell.row][cell.column] is :public { return :already_public }
 
-  widest = model.wider_masks(mask).last() else panic("the mask itself is one")
-  if model.possible_values(counts, widest)[cell.row][cell.column].size >= 2 { return none }
+  most_hidden = model.masks_hiding_more(mask).last() else panic("the mask itself is one")
+  if model.possible_values(counts, most_hidden)[cell.row][cell.column].size >= 2 { return none }
 
   blank = List.filled(counts.size, List.filled(counts[0].size, Mark.hidden))
   is_fixed = model.possible_values(counts, blank)[cell.row][cell.column].size == 1

@@ -133,9 +133,9 @@ test "a reader who tries every table agrees with each answer at a width" (seed: 
       if after[row][column] == mark { continue }
       expect mark is :shown and after[row][column] is :hidden
 
-      var narrower = copy after
-      narrower[row][column] = :shown
-      expect not model_protects(counts, width, narrower, guarded + hidden_cells(mask))
+      var less_hidden = copy after
+      less_hidden[row][column] = :shown
+      expect not model_protects(counts, width, less_hidden, guarded + hidden_cells(mask))
     }
   }
 }
@@ -197,10 +197,10 @@ fn model_refusal(counts: [List<Int>], width: Int, take mask: List<List<Mark>>) -
     return WidthRefusal { refusal, greatest_width: 0 }
   }
 
-  widest = mask.map(row => row.map(mark => if mark is :shown { Mark.hidden } else { mark }))
-  cell = try cells_under_goal(counts, width, widest).first()
+  most_hidden = mask.map(row => row.map(mark => if mark is :shown { Mark.hidden } else { mark }))
+  cell = try cells_under_goal(counts, width, most_hidden).first()
   var greatest = width - 1
-  while not cells_under_goal(counts, greatest, widest).is_empty() { greatest -= 1 }
+  while not cells_under_goal(counts, greatest, most_hidden).is_empty() { greatest -= 1 }
 
   WidthRefusal { refusal: Refusal { cell, reason: :needs_public_cell }, greatest_width: greatest }
 }

@@ -120,12 +120,12 @@ proof fn still_needed(
   given: [List<Mark>],
   widths: [List<Int>],
   mask: [List<Mark>],
-  narrower: [List<Mark>],
+  less_hidden: [List<Mark>],
 ) {
-  require only_hides_shown_cells(narrower, mask)
+  require only_hides_shown_cells(less_hidden, mask)
   claim every extra: Cell {
     if is_needed(counts, given, widths, mask, extra) {
-      is_needed(counts, given, widths, narrower, extra)
+      is_needed(counts, given, widths, less_hidden, extra)
     }
   }
 }
@@ -167,18 +167,18 @@ proof fn finished_plan_has_no_spare_cell(plan: Plan) {
 
   counts = plan.spread.counts
   mask = plan.links.mask
-  prove every narrower: List<List<Mark>> {
-    if only_hides_shown_cells(plan.given, narrower)
-        and only_hides_shown_cells(narrower, mask)
-        and gives_widths(counts, plan.given, plan.widths, narrower) {
-      narrower == mask
+  prove every less_hidden: List<List<Mark>> {
+    if only_hides_shown_cells(plan.given, less_hidden)
+        and only_hides_shown_cells(less_hidden, mask)
+        and gives_widths(counts, plan.given, plan.widths, less_hidden) {
+      less_hidden == mask
     }
   } by {
-    still_needed(counts, plan.given, plan.widths, mask, narrower)
+    still_needed(counts, plan.given, plan.widths, mask, less_hidden)
     prove every row in 0..mask.size {
-      every column in 0..mask[row].size { narrower[row][column] == mask[row][column] }
+      every column in 0..mask[row].size { less_hidden[row][column] == mask[row][column] }
     } by {
-      needed_cell_is_in_doubt(counts, plan.given, plan.widths, narrower, Cell { row, column })
+      needed_cell_is_in_doubt(counts, plan.given, plan.widths, less_hidden, Cell { row, column })
     }
   }
 }

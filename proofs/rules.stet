@@ -68,7 +68,13 @@ proof fn protected_is_acceptable(
     not is_unprotectable(counts, threshold, given, cell)
       and not is_held_back(counts, threshold, width, given, cell)
   } by {
-    reader.hiding_more_keeps_width(counts, mask, widest(given), cell, goal_of(counts, width, cell))
+    reader.hiding_more_keeps_width(
+      counts,
+      mask,
+      most_hidden(given),
+      cell,
+      goal_of(counts, width, cell),
+    )
   }
 }
 
@@ -78,8 +84,8 @@ proof fn narrow_cell_is_refused(job: Job, cell: Cell, greatest_width: Int) {
   claim is_first_held_back(job.counts, job.threshold, job.width, job.given, cell)
   claim is_in_doubt(job.counts, all_hidden(job.given), cell)
 
-  grid.same_widest(job.given, job.required)
-  reader.hiding_more_keeps_doubt(job.counts, widest(job.given), all_hidden(job.given), cell)
+  grid.same_most_hidden(job.given, job.required)
+  reader.hiding_more_keeps_doubt(job.counts, most_hidden(job.given), all_hidden(job.given), cell)
 }
 
 proof fn acceptable_up_to(job: Job, greatest_width: Int, width: Int) {
@@ -88,7 +94,7 @@ proof fn acceptable_up_to(job: Job, greatest_width: Int, width: Int) {
   claim 1 <= greatest_width < job.width
   claim is_acceptable(job.counts, job.threshold, width, job.given) == (width <= greatest_width)
 
-  grid.same_widest(job.given, job.required)
+  grid.same_most_hidden(job.given, job.required)
 }
 
 proof fn safe_mask_has_a_width_of_one(counts: [List<Int>], threshold: Int, given: [List<Mark>]) {
@@ -148,10 +154,12 @@ proof fn chosen_mask_protects(job: Job, mask: [List<Mark>]) {
   require complement.gives_widths(job.counts, job.required, job.widths, mask)
   require complement.has_no_spare_cell(job.counts, job.required, job.widths, mask)
   claim job.is_done_by(mask) and is_acceptable(job.counts, job.threshold, job.width, job.given)
-  claim every narrower: List<List<Mark>> {
-    if job.is_done_by(narrower) and only_hides_shown_cells(narrower, mask) { narrower == mask }
+  claim every less_hidden: List<List<Mark>> {
+    if job.is_done_by(less_hidden) and only_hides_shown_cells(less_hidden, mask) {
+      less_hidden == mask
+    }
   } by {
-    protection_gives_widths(job, narrower)
+    protection_gives_widths(job, less_hidden)
   }
 
   protected_is_acceptable(job.counts, job.threshold, job.width, job.given, mask)

@@ -2,9 +2,9 @@
 
 part of spread
 
-pub proof fn still_fits(spread: Spread, mask: [List<Mark>], wider: [List<Mark>]) {
-  require spread.fits(mask), reader.hides_as_much(wider, mask)
-  claim spread.fits(wider)
+pub proof fn still_fits(spread: Spread, mask: [List<Mark>], more_hidden: [List<Mark>]) {
+  require spread.fits(mask), reader.hides_as_much(more_hidden, mask)
+  claim spread.fits(more_hidden)
 }
 
 pub proof fn gap_is_reached(spread: Spread, mask: [List<Mark>], cell: Cell, width: Int) {
