@@ -116,9 +116,9 @@ fn plain_choice(counts: [List<Int>], mask: [List<Mark>]) -> Set<Cell>? {
     hidden = try candidates.min_by(cells => cost(counts, cells))
   }
 
-  extras = hidden.difference(needed).keys().sorted_by(extra => counts[extra.row][extra.column])
-  for extra in reverse extras {
-    fewer = hidden.difference(Set.of([extra]))
+  added = hidden.difference(needed).keys().sorted_by(cell => counts[cell.row][cell.column])
+  for cell in reverse added {
+    fewer = hidden.difference(Set.of([cell]))
     if protects(loops, fewer, needed) { hidden = fewer }
   }
 

@@ -6,7 +6,7 @@ pub module
 part proofs/rules
 
 import ./audit
-import ./complement
+import ./added_cells
 import ./goals { goal_of, is_guarded }
 import ./grid {
   grand_total, is_hidden, is_well_formed, most_hidden, only_hides_shown_cells, same_shape,
@@ -169,7 +169,7 @@ export fn protect_to_width(
 
   widths = goals.needed_widths(counts, threshold, width, mask)
   spec job = Job { counts, threshold, width, given: mask, required, widths }
-  proposed = complement.choose(counts, required, widths) catch stuck {
+  proposed = added_cells.choose(counts, required, widths) catch stuck {
     proof stuck_job_is_refused(job, stuck)
     refusal = Refusal { cell: stuck.cell, reason: why_stuck(counts, mask, stuck.cell) }
     fail WidthRefusal { refusal, greatest_width: stuck.greatest_width }

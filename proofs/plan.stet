@@ -1,17 +1,17 @@
 // Why a finished plan gives every cell its width, and leaves every hidden cell in doubt.
 //
-// Each cell that was hidden to begin with has enough loops. Learning a complementary cell that's
+// Each cell that was hidden to begin with has enough loops. Learning an added cell that's
 // kept would narrow one of those, so a reader can't know it already.
 
-part of complement
+part of added_cells
 
-spec fn Plan.is_dependent(self, cell: Cell, extra: Cell) -> Bool {
-  @dependents.get(extra) is some(cells) and cells.has(cell)
+spec fn Plan.is_dependent(self, cell: Cell, added: Cell) -> Bool {
+  @dependents.get(added) is some(cells) and cells.has(cell)
 }
 
-// Whether the complementary cells are just the ones that the plan has hidden. That's false while
+// Whether the added cells are just the ones that the plan has hidden. That's false while
 // one of them is being tried without.
-spec fn Plan.hides_its_extras(self) -> Bool {
+spec fn Plan.hides_its_added_cells(self) -> Bool {
   every cell: Cell {
     @dependents.has(cell)
       == (is_hidden(@links.mask, cell.row, cell.column)
@@ -37,12 +37,12 @@ spec fn Plan.keeps_supports_of(self, before: Plan) -> Bool {
   }
 }
 
-spec fn Plan.needs(self, extra: Cell) -> Bool {
-  is_needed(@spread.counts, @given, @widths, @links.mask, extra)
+spec fn Plan.needs(self, added: Cell) -> Bool {
+  is_needed(@spread.counts, @given, @widths, @links.mask, added)
 }
 
 spec fn Plan.is_finished(self) -> Bool {
-  @hides_its_extras() and every cell: Cell {
+  @hides_its_added_cells() and every cell: Cell {
     (if is_hidden(@given, cell.row, cell.column) { @supports.has(cell) })
       and if @dependents.has(cell) { @needs(cell) }
   }
@@ -60,12 +60,12 @@ spec fn is_needed(
   given: [List<Mark>],
   widths: [List<Int>],
   mask: [List<Mark>],
-  extra: Cell,
+  added: Cell,
 ) -> Bool {
   opaque
   any cell: Cell {
     is_hidden(given, cell.row, cell.column)
-      and narrows(counts, mask, extra, cell, count_at(widths, cell))
+      and narrows(counts, mask, added, cell, count_at(widths, cell))
   }
 }
 
@@ -103,15 +103,15 @@ proof fn needed_if_narrow_without(
   widths: [List<Int>],
   mask: [List<Mark>],
   without: [List<Mark>],
-  extra: Cell,
+  added: Cell,
   cell: Cell,
 ) {
-  require is_remarked(without, mask, extra, :hidden), is_hidden(given, cell.row, cell.column)
+  require is_remarked(without, mask, added, :hidden), is_hidden(given, cell.row, cell.column)
   require not has_width(counts, without, cell, count_at(widths, cell))
-  claim is_needed(counts, given, widths, mask, extra)
+  claim is_needed(counts, given, widths, mask, added)
 
   prove every other: List<List<Int>> {
-    if agrees_at(other, counts, mask, extra) { reader.is_consistent(other, counts, without) }
+    if agrees_at(other, counts, mask, added) { reader.is_consistent(other, counts, without) }
   }
 }
 
@@ -123,15 +123,15 @@ proof fn still_needed(
   less_hidden: [List<Mark>],
 ) {
   require only_hides_shown_cells(less_hidden, mask)
-  claim every extra: Cell {
-    if is_needed(counts, given, widths, mask, extra) {
-      is_needed(counts, given, widths, less_hidden, extra)
+  claim every added: Cell {
+    if is_needed(counts, given, widths, mask, added) {
+      is_needed(counts, given, widths, less_hidden, added)
     }
   }
 }
 
 proof fn planned_cell_has_width(plan: Plan, cell: Cell) {
-  require plan.hides_its_extras(), plan.supports.has(cell)
+  require plan.hides_its_added_cells(), plan.supports.has(cell)
   claim has_width(plan.spread.counts, plan.links.mask, cell, count_at(plan.widths, cell))
 
   prove every corner in plan.supports[cell] {
@@ -188,10 +188,10 @@ proof fn needed_cell_is_in_doubt(
   given: [List<Mark>],
   widths: [List<Int>],
   mask: [List<Mark>],
-  extra: Cell,
+  added: Cell,
 ) {
   require gives_widths(counts, given, widths, mask)
-  claim if is_needed(counts, given, widths, mask, extra) {
-    is_in_doubt(counts, mask, extra) and is_hidden(mask, extra.row, extra.column)
+  claim if is_needed(counts, given, widths, mask, added) {
+    is_in_doubt(counts, mask, added) and is_hidden(mask, added.row, added.column)
   }
 }

@@ -32,7 +32,7 @@ spec fn Job.is_done_by(self, mask: [List<Mark>]) -> Bool {
 proof fn protection_gives_widths(job: Job, mask: [List<Mark>]) {
   require job.is_ready(), job.is_done_by(mask)
   claim only_hides_shown_cells(job.required, mask)
-  claim complement.gives_widths(job.counts, job.required, job.widths, mask)
+  claim added_cells.gives_widths(job.counts, job.required, job.widths, mask)
 
   prove every row in 0..mask.size {
     every column in 0..mask[row].size {
@@ -79,8 +79,9 @@ proof fn protected_is_acceptable(
 }
 
 proof fn narrow_cell_is_refused(job: Job, cell: Cell, greatest_width: Int) {
-  require job.is_ready(), complement.is_first_too_narrow(job.counts, job.required, job.widths, cell)
-  require complement.is_greatest_width(job.counts, job.required, job.widths, greatest_width)
+  require job.is_ready(),
+    added_cells.is_first_too_narrow(job.counts, job.required, job.widths, cell)
+  require added_cells.is_greatest_width(job.counts, job.required, job.widths, greatest_width)
   claim is_first_held_back(job.counts, job.threshold, job.width, job.given, cell)
   claim is_in_doubt(job.counts, all_hidden(job.given), cell)
 
@@ -90,7 +91,7 @@ proof fn narrow_cell_is_refused(job: Job, cell: Cell, greatest_width: Int) {
 
 proof fn acceptable_up_to(job: Job, greatest_width: Int, width: Int) {
   require job.is_ready(), width >= 1
-  require complement.is_greatest_width(job.counts, job.required, job.widths, greatest_width)
+  require added_cells.is_greatest_width(job.counts, job.required, job.widths, greatest_width)
   claim 1 <= greatest_width < job.width
   claim is_acceptable(job.counts, job.threshold, width, job.given) == (width <= greatest_width)
 
@@ -117,7 +118,7 @@ proof fn safe_mask_has_a_width_of_one(counts: [List<Int>], threshold: Int, given
   }
 }
 
-proof fn stuck_job_is_refused(job: Job, stuck: complement.TooNarrow) {
+proof fn stuck_job_is_refused(job: Job, stuck: added_cells.TooNarrow) {
   require job.is_ready(), stuck.is_right(job.counts, job.required, job.widths)
   claim if stuck.greatest_width == 0 {
     is_first_unprotectable(job.counts, job.threshold, job.given, stuck.cell)
@@ -151,8 +152,8 @@ proof fn stuck_job_is_refused(job: Job, stuck: complement.TooNarrow) {
 
 proof fn chosen_mask_protects(job: Job, mask: [List<Mark>]) {
   require job.is_ready(), only_hides_shown_cells(job.required, mask), is_safe(job.counts, mask)
-  require complement.gives_widths(job.counts, job.required, job.widths, mask)
-  require complement.has_no_spare_cell(job.counts, job.required, job.widths, mask)
+  require added_cells.gives_widths(job.counts, job.required, job.widths, mask)
+  require added_cells.has_no_spare_cell(job.counts, job.required, job.widths, mask)
   claim job.is_done_by(mask) and is_acceptable(job.counts, job.threshold, job.width, job.given)
   claim every less_hidden: List<List<Mark>> {
     if job.is_done_by(less_hidden) and only_hides_shown_cells(less_hidden, mask) {

@@ -45,11 +45,11 @@ test "the chosen cells are enough, and none of them can be spared" (seed: u64) {
 
   expect are_protected(counts, more_hidden, hidden_cells(more_hidden))
 
-  for extra in hidden_cells(more_hidden) {
-    if mask[extra.row][extra.column] is :hidden { continue }
+  for added in hidden_cells(more_hidden) {
+    if mask[added.row][added.column] is :hidden { continue }
 
     var less_hidden = copy more_hidden
-    less_hidden[extra.row][extra.column] = :shown
+    less_hidden[added.row][added.column] = :shown
     expect not are_protected(counts, less_hidden, hidden_cells(mask))
   }
 }

@@ -1,6 +1,6 @@
-// Chooses the complementary cells: those that are hidden only to protect others. Finding the
-// cheapest set of them is NP-hard, so this closes the cheapest loops for one cell at a time, and
-// then gives back the cells that later loops have made unnecessary.
+// Chooses the added cells: those that are hidden only to protect others. Finding the cheapest set
+// of them is NP-hard, so this closes the cheapest loops for one cell at a time, and then gives back
+// the cells that later loops have made unnecessary.
 
 part proofs/plan
 
@@ -45,7 +45,7 @@ pub fn choose(counts: [List<Int>], mask: [List<Mark>], widths: [List<Int>]) -> L
   cells = hidden_cells(mask)
   var stuck: Cell? = none, greatest_width = Int.max_value()
   for at, cell in cells {
-    invariant plan.is_for(counts, mask, widths) and plan.hides_its_extras()
+    invariant plan.is_for(counts, mask, widths) and plan.hides_its_added_cells()
     invariant every done in cells[..at] {
       has_width(counts, most_hidden(mask), done, min(greatest_width, count_at(widths, done)))
     }
@@ -74,9 +74,9 @@ pub fn choose(counts: [List<Int>], mask: [List<Mark>], widths: [List<Int>]) -> L
 
   if stuck is some(cell) { fail TooNarrow { cell, greatest_width } }
 
-  dearest_first = plan.dependents.keys().sorted_by(extra => -counts[extra.row][extra.column])
-  for at, extra in dearest_first {
-    invariant plan.is_for(counts, mask, widths) and plan.hides_its_extras()
+  dearest_first = plan.dependents.keys().sorted_by(added => -counts[added.row][added.column])
+  for at, added in dearest_first {
+    invariant plan.is_for(counts, mask, widths) and plan.hides_its_added_cells()
     invariant every later in at..dearest_first.size { plan.dependents.has(dearest_first[later]) }
     invariant every kept: Cell {
       if plan.dependents.has(kept) {
@@ -84,7 +84,7 @@ pub fn choose(counts: [List<Int>], mask: [List<Mark>], widths: [List<Int>]) -> L
       }
     }
 
-    plan.give_back_if_spare(extra)
+    plan.give_back_if_spare(added)
   }
 
   proof finished_plan_is_safe(plan)
@@ -206,7 +206,7 @@ type Plan {
   spread: Spread,
   widths: [List<Int>],
   links: Links,
-  // Each complementary cell, with the cells whose loops have gone through it. Only those need
+  // Each added cell, with the cells whose loops have gone through it. Only those need
   // another look when it's given back.
   dependents: Map<Cell, Set<Cell>>,
   // The mask that the plan began with, and the cells on the latest loops of each of its hidden
@@ -216,14 +216,14 @@ type Plan {
 }
   claim is_valid(@spread.counts, @given) and only_hides_shown_cells(@given, @links.mask)
   claim are_widths(@widths, @given)
-  claim every extra: Cell {
-    if @dependents.has(extra) {
-      is_inside(@given, extra) and @given[extra.row][extra.column] is :shown
+  claim every added: Cell {
+    if @dependents.has(added) {
+      is_inside(@given, added) and @given[added.row][added.column] is :shown
     }
   }
-  claim every extra: Cell {
+  claim every added: Cell {
     every cell: Cell {
-      if @is_dependent(cell, extra) { is_hidden(@given, cell.row, cell.column) }
+      if @is_dependent(cell, added) { is_hidden(@given, cell.row, cell.column) }
     }
   }
   claim every cell: Cell {
@@ -231,7 +231,7 @@ type Plan {
       are_enough(@supports[cell], @spread.counts, cell, count_at(@widths, cell))
     }
   }
-  // A cell is a dependent of each complementary cell on its loops.
+  // A cell is a dependent of each added cell on its loops.
   claim every cell: Cell {
     every corner: Cell {
       if @relies_on(cell, corner) {
@@ -243,10 +243,12 @@ type Plan {
 // Hides cells until this one has the width or no more would help, and returns the width that the
 // spread has reached.
 fn Plan.close_loops(edit self, cell: Cell, width: Int) -> Int {
-  proved require @hides_its_extras() and is_hidden(@given, cell.row, cell.column)
+  proved require @hides_its_added_cells() and is_hidden(@given, cell.row, cell.column)
   claim never panics
   claim terminates
-  claim @has_inputs_of(old self) and @hides_its_extras() and identical(@supports, old @supports)
+  claim @has_inputs_of(old self)
+    and @hides_its_added_cells()
+    and identical(@supports, old @supports)
   claim @spread.fits(@links.mask) and result == @spread.gap(cell)
   claim result >= 0 and has_width(@spread.counts, most_hidden(@given), cell, result)
   claim result >= width or not has_width(@spread.counts, most_hidden(@given), cell, result + 1)
@@ -274,15 +276,17 @@ fn Plan.close_loops(edit self, cell: Cell, width: Int) -> Int {
 }
 
 fn Plan.hide_loop(edit self, legs: [Leg]) {
-  proved require @hides_its_extras() and hides_legs(most_hidden(@links.mask), legs)
+  proved require @hides_its_added_cells() and hides_legs(most_hidden(@links.mask), legs)
   claim never panics
-  claim @has_inputs_of(old self) and @hides_its_extras() and identical(@supports, old @supports)
+  claim @has_inputs_of(old self)
+    and @hides_its_added_cells()
+    and identical(@supports, old @supports)
   claim identical(@spread, old @spread)
   claim only_hides_shown_cells(old @links.mask, @links.mask) and hides_legs(@links.mask, legs)
 
   for at, leg in legs {
     invariant @has_inputs_of(old self)
-      and @hides_its_extras()
+      and @hides_its_added_cells()
       and identical(@supports, old @supports)
     invariant identical(@spread, old @spread)
     invariant only_hides_shown_cells(old @links.mask, @links.mask)
@@ -293,54 +297,56 @@ fn Plan.hide_loop(edit self, legs: [Leg]) {
   }
 }
 
-fn Plan.hide_if_shown(edit self, extra: Cell) {
-  proved require @hides_its_extras()
-    and is_inside(@given, extra)
-    and @given[extra.row][extra.column] is not :public
+fn Plan.hide_if_shown(edit self, added: Cell) {
+  proved require @hides_its_added_cells()
+    and is_inside(@given, added)
+    and @given[added.row][added.column] is not :public
   claim never panics
-  claim @has_inputs_of(old self) and @hides_its_extras() and identical(@supports, old @supports)
+  claim @has_inputs_of(old self)
+    and @hides_its_added_cells()
+    and identical(@supports, old @supports)
   claim identical(@spread, old @spread)
   claim only_hides_shown_cells(old @links.mask, @links.mask)
-    and is_hidden(@links.mask, extra.row, extra.column)
+    and is_hidden(@links.mask, added.row, added.column)
 
-  if @links.mask[extra.row][extra.column] is not :shown { return }
+  if @links.mask[added.row][added.column] is not :shown { return }
 
-  @links.hide(extra)
-  @dependents[extra] = Set()
+  @links.hide(added)
+  @dependents[added] = Set()
 }
 
-fn Plan.give_back_if_spare(edit self, extra: Cell) {
-  proved require @hides_its_extras() and @dependents.has(extra)
+fn Plan.give_back_if_spare(edit self, added: Cell) {
+  proved require @hides_its_added_cells() and @dependents.has(added)
   claim never panics
   claim terminates
-  claim @has_inputs_of(old self) and @hides_its_extras() and @keeps_supports_of(old self)
+  claim @has_inputs_of(old self) and @hides_its_added_cells() and @keeps_supports_of(old self)
   claim every other: Cell {
-    other == extra or @dependents.has(other) == (old @dependents).has(other)
+    other == added or @dependents.has(other) == (old @dependents).has(other)
   }
 
-  claim if @dependents.has(extra) { @needs(extra) }
+  claim if @dependents.has(added) { @needs(added) }
   claim every kept: Cell {
     if (old self).needs(kept) { @needs(kept) }
   }
 
-  cells = @dependents.get(extra)?.keys() else panic("it's a complementary cell")
-  @links.show(extra)
+  cells = @dependents.get(added)?.keys() else panic("it's an added cell")
+  @links.show(added)
   spec without = @links.mask
   for at, cell in cells {
     invariant @has_inputs_of(old self) and @links.mask == without and @keeps_supports_of(old self)
     invariant every other: Cell { @dependents.has(other) == (old @dependents).has(other) }
     invariant every other: Cell {
-      if @relies_on(other, extra) { cells[at..].has(other) }
+      if @relies_on(other, added) { cells[at..].has(other) }
     }
 
     needed = @widths[cell.row][cell.column]
     @spread.reset()
     @spread.widen(@links, cell, needed)
     if @spread.width(cell) < needed {
-      @links.hide(extra)
+      @links.hide(added)
       proof spread.stuck_gap_is_all(@spread, without, cell, needed)
       proof needed_if_narrow_without(
-        @spread.counts, @given, @widths, @links.mask, without, extra, cell,
+        @spread.counts, @given, @widths, @links.mask, without, added, cell,
       )
       prove @links.mask == old @links.mask
       return
@@ -350,7 +356,7 @@ fn Plan.give_back_if_spare(edit self, extra: Cell) {
     @record_loops(cell)
   }
 
-  _ = @dependents.swap_remove(extra)
+  _ = @dependents.swap_remove(added)
   proof still_needed(@spread.counts, @given, @widths, old @links.mask, @links.mask)
 }
 
