@@ -80,7 +80,7 @@ pub fn choose(counts: [List<Int>], mask: [List<Mark>], widths: [List<Int>]) -> L
     invariant every later in at..dearest_first.size { plan.dependents.has(dearest_first[later]) }
     invariant every kept: Cell {
       if plan.dependents.has(kept) {
-        dearest_first[at..].has(kept) or is_needed(counts, mask, widths, plan.links.mask, kept)
+        dearest_first[at..].has(kept) or is_essential(counts, mask, widths, plan.links.mask, kept)
       }
     }
 
@@ -324,9 +324,9 @@ fn Plan.give_back_if_spare(edit self, added: Cell) {
     other == added or @dependents.has(other) == (old @dependents).has(other)
   }
 
-  claim if @dependents.has(added) { @needs(added) }
+  claim if @dependents.has(added) { @is_essential(added) }
   claim every kept: Cell {
-    if (old self).needs(kept) { @needs(kept) }
+    if (old self).is_essential(kept) { @is_essential(kept) }
   }
 
   cells = @dependents.get(added)?.keys() else panic("it's an added cell")
@@ -345,7 +345,7 @@ fn Plan.give_back_if_spare(edit self, added: Cell) {
     if @spread.width(cell) < needed {
       @links.hide(added)
       proof spread.stuck_gap_is_all(@spread, without, cell, needed)
-      proof needed_if_narrow_without(
+      proof essential_if_narrow_without(
         @spread.counts, @given, @widths, @links.mask, without, added, cell,
       )
       prove @links.mask == old @links.mask
@@ -357,7 +357,7 @@ fn Plan.give_back_if_spare(edit self, added: Cell) {
   }
 
   _ = @dependents.swap_remove(added)
-  proof still_needed(@spread.counts, @given, @widths, old @links.mask, @links.mask)
+  proof still_essential(@spread.counts, @given, @widths, old @links.mask, @links.mask)
 }
 
 // Notes that the cell depends on the loops that the spread has used.

@@ -56,7 +56,7 @@ spec fn row_total(counts: [List<Int>], row: Size) -> Int {
   if row < counts.size { counts[row].sum() } else { 0 }
 }
 
-pub spec fn are_needed(
+pub spec fn are_needed_widths(
   widths: [List<Int>],
   counts: [List<Int>],
   threshold: Int,
@@ -86,7 +86,7 @@ pub fn needed_widths(
   proved require is_well_formed(counts, mask) and grand_total(counts) <= Int.max_value()
   claim never panics
   claim terminates
-  claim are_needed(result, counts, threshold, width, mask)
+  claim are_needed_widths(result, counts, threshold, width, mask)
 
   proof totals_are_bounded(counts, mask)
   row_totals = counts.map(row => row.sum())
@@ -103,7 +103,7 @@ pub fn needed_widths(
   total = row_totals.sum()
   List.filled_by(counts.size, row => {
     List.filled_by(column_count(counts), column => {
-      if not needs_care(counts[row][column], threshold, mask[row][column]) { return 1 }
+      if not is_guarded_count(counts[row][column], threshold, mask[row][column]) { return 1 }
 
       most = min(row_totals[row], column_totals[column])
       least = max(0, row_totals[row] - (total - column_totals[column]))
@@ -112,7 +112,7 @@ pub fn needed_widths(
   })
 }
 
-// Whether a cell is guarded.
-pub fn needs_care(count: Int, threshold: Int, mark: Mark) -> Bool {
+// Whether a cell with this count and mark is guarded. The claims have their own term, `is_guarded`.
+pub fn is_guarded_count(count: Int, threshold: Int, mark: Mark) -> Bool {
   0 < count < threshold or mark is :sensitive
 }

@@ -10,7 +10,7 @@ pub spec fn Cell.comes_before(self, other: Cell) -> Bool {
 
 // What a mask says of one cell. A `shown` cell is to be published, but could still be hidden. A
 // `public` one is known already, so hiding it would keep nothing from a reader. A `sensitive` one
-// is hidden, and needs the same care as a small count.
+// is hidden, and is guarded like a small count.
 pub type Mark = shown | hidden | public | sensitive
 
 pub fn Mark.hides(self) -> Bool { self is :hidden | :sensitive }

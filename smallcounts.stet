@@ -477,7 +477,7 @@ fn find_short_cells(
   }
 
   grid.hidden_cells(mask).filter((Cell { row, column }) => {
-    goals.needs_care(counts[row][column], threshold, mask[row][column])
+    goals.is_guarded_count(counts[row][column], threshold, mask[row][column])
       and ranges[row][column].high - ranges[row][column].low < width
   })
 }

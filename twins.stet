@@ -12,10 +12,10 @@ import ./reader { count_at, count_in, is_consistent, is_possible }
 // The number of people in a row's hidden cells.
 spec fn hidden_total(counts: [List<Int>], mask: [List<Mark>], row: Int) -> Int {
   opaque
-  range_list(0, column_count_of(counts)).sum(column => hidden_count(counts, mask, row, column))
+  range_list(0, column_count_of(counts)).sum(column => count_if_hidden(counts, mask, row, column))
 }
 
-spec fn hidden_count(counts: [List<Int>], mask: [List<Mark>], row: Int, column: Int) -> Int {
+spec fn count_if_hidden(counts: [List<Int>], mask: [List<Mark>], row: Int, column: Int) -> Int {
   if is_hidden(mask, row, column) { count_in(counts, row, column) } else { 0 }
 }
 
@@ -40,7 +40,7 @@ pub fn leaders(counts: [List<Int>], mask: [List<Mark>]) -> List<Size> {
   claim every row, leader in result { can_lead(counts, mask, leader, row) }
 
   patterns = mask.map(marks => marks.map(mark => mark.hides()))
-  totals = List.filled_by(counts.size, row => count_hidden(counts, mask, row))
+  totals = List.filled_by(counts.size, row => sum_hidden(counts, mask, row))
   largest_alike(patterns, totals)
 }
 
@@ -81,8 +81,8 @@ pub fn follow(
   claim terminates
   claim is_exact_row(result, counts, mask, row)
 
-  total = count_hidden(counts, mask, row)
-  fewer = count_hidden(counts, mask, leader) - total
+  total = sum_hidden(counts, mask, row)
+  fewer = sum_hidden(counts, mask, leader) - total
   var ranges = List<Range>()
   for column, count in counts[row] {
     invariant ranges.size == column
@@ -101,7 +101,7 @@ pub fn follow(
   ranges
 }
 
-fn count_hidden(counts: [List<Int>], mask: [List<Mark>], row: Size) -> Int {
+fn sum_hidden(counts: [List<Int>], mask: [List<Mark>], row: Size) -> Int {
   proved require is_valid(counts, mask) and row < counts.size
   claim never panics
   claim result == hidden_total(counts, mask, row) and result >= 0

@@ -37,14 +37,14 @@ spec fn Plan.keeps_supports_of(self, before: Plan) -> Bool {
   }
 }
 
-spec fn Plan.needs(self, added: Cell) -> Bool {
-  is_needed(@spread.counts, @given, @widths, @links.mask, added)
+spec fn Plan.is_essential(self, added: Cell) -> Bool {
+  is_essential(@spread.counts, @given, @widths, @links.mask, added)
 }
 
 spec fn Plan.is_finished(self) -> Bool {
   @hides_its_added_cells() and every cell: Cell {
     (if is_hidden(@given, cell.row, cell.column) { @supports.has(cell) })
-      and if @dependents.has(cell) { @needs(cell) }
+      and if @dependents.has(cell) { @is_essential(cell) }
   }
 }
 
@@ -55,7 +55,7 @@ spec fn hides_legs(mask: [List<Mark>], legs: [Leg]) -> Bool {
 }
 
 // Whether showing this cell, alone or with others, would leave one of the given mask's too narrow.
-spec fn is_needed(
+spec fn is_essential(
   counts: [List<Int>],
   given: [List<Mark>],
   widths: [List<Int>],
@@ -97,7 +97,7 @@ spec fn agrees_at(
     and count_at(other, learned) == count_at(counts, learned)
 }
 
-proof fn needed_if_narrow_without(
+proof fn essential_if_narrow_without(
   counts: [List<Int>],
   given: [List<Mark>],
   widths: [List<Int>],
@@ -108,14 +108,14 @@ proof fn needed_if_narrow_without(
 ) {
   require is_remarked(without, mask, added, :hidden), is_hidden(given, cell.row, cell.column)
   require not has_width(counts, without, cell, count_at(widths, cell))
-  claim is_needed(counts, given, widths, mask, added)
+  claim is_essential(counts, given, widths, mask, added)
 
   prove every other: List<List<Int>> {
     if agrees_at(other, counts, mask, added) { reader.is_consistent(other, counts, without) }
   }
 }
 
-proof fn still_needed(
+proof fn still_essential(
   counts: [List<Int>],
   given: [List<Mark>],
   widths: [List<Int>],
@@ -124,8 +124,8 @@ proof fn still_needed(
 ) {
   require only_hides_shown_cells(less_hidden, mask)
   claim every added: Cell {
-    if is_needed(counts, given, widths, mask, added) {
-      is_needed(counts, given, widths, less_hidden, added)
+    if is_essential(counts, given, widths, mask, added) {
+      is_essential(counts, given, widths, less_hidden, added)
     }
   }
 }
@@ -157,7 +157,7 @@ proof fn finished_plan_is_safe(plan: Plan) {
   prove every cell: Cell {
     if is_hidden(mask, cell.row, cell.column) { is_in_doubt(counts, mask, cell) }
   } by {
-    needed_cell_is_in_doubt(counts, plan.given, plan.widths, mask, cell)
+    essential_cell_is_in_doubt(counts, plan.given, plan.widths, mask, cell)
   }
 }
 
@@ -174,16 +174,16 @@ proof fn finished_plan_has_no_spare_cell(plan: Plan) {
       less_hidden == mask
     }
   } by {
-    still_needed(counts, plan.given, plan.widths, mask, less_hidden)
+    still_essential(counts, plan.given, plan.widths, mask, less_hidden)
     prove every row in 0..mask.size {
       every column in 0..mask[row].size { less_hidden[row][column] == mask[row][column] }
     } by {
-      needed_cell_is_in_doubt(counts, plan.given, plan.widths, less_hidden, Cell { row, column })
+      essential_cell_is_in_doubt(counts, plan.given, plan.widths, less_hidden, Cell { row, column })
     }
   }
 }
 
-proof fn needed_cell_is_in_doubt(
+proof fn essential_cell_is_in_doubt(
   counts: [List<Int>],
   given: [List<Mark>],
   widths: [List<Int>],
@@ -191,7 +191,7 @@ proof fn needed_cell_is_in_doubt(
   added: Cell,
 ) {
   require gives_widths(counts, given, widths, mask)
-  claim if is_needed(counts, given, widths, mask, added) {
+  claim if is_essential(counts, given, widths, mask, added) {
     is_in_doubt(counts, mask, added) and is_hidden(mask, added.row, added.column)
   }
 }

@@ -17,7 +17,7 @@ spec fn Job.is_ready(self) -> Bool {
     and is_well_formed(@counts, @given)
     and only_hides_shown_cells(@given, @required)
     and hides_small_counts(@counts, @threshold, @required)
-    and goals.are_needed(@widths, @counts, @threshold, @width, @given)
+    and goals.are_needed_widths(@widths, @counts, @threshold, @width, @given)
     and every cell: Cell {
       is_hidden(@required, cell.row, cell.column)
           == has_to_be_hidden(@counts, @threshold, @given, cell)

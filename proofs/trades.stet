@@ -159,7 +159,7 @@ proof fn can_pass_one(
   total_is_published(guess, counts, mask, to.row)
   rest_is_elsewhere(guess, mask, to)
   prove every column in 0..column_count_of(guess) {
-    if column != to.column and hidden_count(guess, mask, to.row, column) > 0 {
+    if column != to.column and count_if_hidden(guess, mask, to.row, column) > 0 {
       any next: List<List<Int>> {
         is_consistent(next, counts, mask) and passes_one(guess, next, from, to)
       }
@@ -184,12 +184,12 @@ proof fn rest_is_elsewhere(counts: [List<Int>], mask: [List<Mark>], cell: Cell) 
   claim 0 <= count_at(counts, cell) <= hidden_total(counts, mask, cell.row)
   claim count_at(counts, cell) == hidden_total(counts, mask, cell.row)
     or any column in 0..column_count_of(counts) {
-      column != cell.column and hidden_count(counts, mask, cell.row, column) > 0
+      column != cell.column and count_if_hidden(counts, mask, cell.row, column) > 0
     }
 
   sums.term_within_sum(
     column_count_of(counts),
-    column => hidden_count(counts, mask, cell.row, column),
+    column => count_if_hidden(counts, mask, cell.row, column),
     cell.column,
   )
 }
@@ -206,7 +206,7 @@ proof fn total_is_published(
   rest_is_visible(counts, mask, row)
   rest_is_visible(other, mask, row)
   prove every column in 0..column_count_of(counts) {
-    visible_count(other, mask, row, column) == visible_count(counts, mask, row, column)
+    count_if_visible(other, mask, row, column) == count_if_visible(counts, mask, row, column)
   }
 }
 
@@ -219,15 +219,15 @@ proof fn rest_is_visible(counts: [List<Int>], mask: [List<Mark>], row: Size) {
   sums.sum_of_differences(
     column_count_of(counts),
     column => count_in(counts, row, column),
-    column => hidden_count(counts, mask, row, column),
-    column => visible_count(counts, mask, row, column),
+    column => count_if_hidden(counts, mask, row, column),
+    column => count_if_visible(counts, mask, row, column),
   )
 }
 
 spec fn visible_total(counts: [List<Int>], mask: [List<Mark>], row: Int) -> Int {
-  range_list(0, column_count_of(counts)).sum(column => visible_count(counts, mask, row, column))
+  range_list(0, column_count_of(counts)).sum(column => count_if_visible(counts, mask, row, column))
 }
 
-spec fn visible_count(counts: [List<Int>], mask: [List<Mark>], row: Int, column: Int) -> Int {
+spec fn count_if_visible(counts: [List<Int>], mask: [List<Mark>], row: Int, column: Int) -> Int {
   if is_hidden(mask, row, column) { 0 } else { count_in(counts, row, column) }
 }

@@ -20,7 +20,7 @@ const (
 	Hidden Mark = C.smallcounts_Mark_hidden
 	// Public cells are known already, so hiding one would keep nothing from a reader.
 	Public Mark = C.smallcounts_Mark_public
-	// Sensitive cells are hidden, and need the same care as a small count. They keep this mark.
+	// Sensitive cells are hidden, and are guarded like a small count. They keep this mark.
 	Sensitive Mark = C.smallcounts_Mark_sensitive
 )
 
