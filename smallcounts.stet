@@ -3,6 +3,9 @@
 
 pub module
 
+// The claims here are written in the terms of reader.stet and of these two parts.
+part terms/protection, terms/refusal
+
 part proofs/rules
 
 import ./audit
@@ -258,159 +261,6 @@ pub proof fn order_reveals_nothing(
   rows = row_order(counts, mask, key) catch _ { [] }
   other_rows = row_order(other, mask, key) catch _ { [] }
   order.only_one_is_right(rows, other_rows, counts, other, mask, key)
-}
-
-spec fn hides_small_counts(counts: [List<Int>], threshold: Int, mask: [List<Mark>]) -> Bool {
-  same_shape(counts, mask) and every row in 0..counts.size {
-    every column, count in counts[row] {
-      if 0 < count < threshold { mask[row][column].hides() }
-    }
-  }
-}
-
-// Whether `mask` is the given one with enough more hidden to keep every rule.
-spec fn protects(
-  counts: [List<Int>],
-  threshold: Int,
-  width: Int,
-  given: [List<Mark>],
-  mask: [List<Mark>],
-) -> Bool {
-  only_hides_shown_cells(given, mask)
-    and hides_small_counts(counts, threshold, mask)
-    and is_safe(counts, mask)
-    and every cell: Cell {
-      if is_guarded(counts, threshold, given, cell) {
-        has_width(counts, mask, cell, goal_of(counts, width, cell))
-      }
-    }
-}
-
-// Whether these are just the guarded cells that lack the width, in reading order.
-spec fn are_short(
-  cells: [Cell],
-  counts: [List<Int>],
-  threshold: Int,
-  width: Int,
-  mask: [List<Mark>],
-) -> Bool {
-  grid.is_in_reading_order(cells) and every cell: Cell {
-    cells.has(cell)
-      == (is_guarded(counts, threshold, mask, cell) and not has_width(counts, mask, cell, width))
-  }
-}
-
-// Whether it names the first small public count, or else the first cell that no mask can protect.
-spec fn Refusal.is_right(self, counts: [List<Int>], threshold: Int, mask: [List<Mark>]) -> Bool {
-  if @reason is :already_public {
-    is_first_small_public(counts, threshold, mask, @cell)
-  } else {
-    (every other: Cell { not is_small_public(counts, threshold, mask, other) })
-      and is_first_unprotectable(counts, threshold, mask, @cell)
-      and (@reason is :needs_public_cell) == is_in_doubt(counts, all_hidden(mask), @cell)
-  }
-}
-
-spec fn is_small_public(
-  counts: [List<Int>],
-  threshold: Int,
-  mask: [List<Mark>],
-  cell: Cell,
-) -> Bool {
-  0 < count_at(counts, cell) < threshold
-    and is_inside(mask, cell)
-    and mask[cell.row][cell.column] is :public
-}
-
-spec fn is_first_small_public(
-  counts: [List<Int>],
-  threshold: Int,
-  mask: [List<Mark>],
-  cell: Cell,
-) -> Bool {
-  is_small_public(counts, threshold, mask, cell) and every earlier: Cell {
-    if earlier.comes_before(cell) { not is_small_public(counts, threshold, mask, earlier) }
-  }
-}
-
-spec fn has_to_be_hidden(
-  counts: [List<Int>],
-  threshold: Int,
-  mask: [List<Mark>],
-  cell: Cell,
-) -> Bool {
-  0 < count_at(counts, cell) < threshold or is_hidden(mask, cell.row, cell.column)
-}
-
-// Whether it has to be hidden, and a reader could work it out whatever else was hidden.
-spec fn is_unprotectable(
-  counts: [List<Int>],
-  threshold: Int,
-  mask: [List<Mark>],
-  cell: Cell,
-) -> Bool {
-  has_to_be_hidden(counts, threshold, mask, cell)
-    and not is_in_doubt(counts, most_hidden(mask), cell)
-}
-
-spec fn is_first_unprotectable(
-  counts: [List<Int>],
-  threshold: Int,
-  mask: [List<Mark>],
-  cell: Cell,
-) -> Bool {
-  is_unprotectable(counts, threshold, mask, cell) and every earlier: Cell {
-    if earlier.comes_before(cell) { not is_unprotectable(counts, threshold, mask, earlier) }
-  }
-}
-
-// Whether it's guarded, and would miss its goal even with all but the public cells hidden.
-spec fn is_held_back(
-  counts: [List<Int>],
-  threshold: Int,
-  width: Int,
-  mask: [List<Mark>],
-  cell: Cell,
-) -> Bool {
-  is_guarded(counts, threshold, mask, cell)
-    and not has_width(counts, most_hidden(mask), cell, goal_of(counts, width, cell))
-}
-
-spec fn is_first_held_back(
-  counts: [List<Int>],
-  threshold: Int,
-  width: Int,
-  mask: [List<Mark>],
-  cell: Cell,
-) -> Bool {
-  is_held_back(counts, threshold, width, mask, cell) and every earlier: Cell {
-    if earlier.comes_before(cell) { not is_held_back(counts, threshold, width, mask, earlier) }
-  }
-}
-
-spec fn is_acceptable(counts: [List<Int>], threshold: Int, width: Int, mask: [List<Mark>]) -> Bool {
-  every cell: Cell {
-    not is_small_public(counts, threshold, mask, cell)
-      and not is_unprotectable(counts, threshold, mask, cell)
-      and not is_held_back(counts, threshold, width, mask, cell)
-  }
-}
-
-spec fn is_acceptable_up_to(
-  counts: [List<Int>],
-  threshold: Int,
-  greatest_width: Int,
-  mask: [List<Mark>],
-) -> Bool {
-  every width: Int {
-    if width >= 1 {
-      is_acceptable(counts, threshold, width, mask) == (width <= greatest_width)
-    }
-  }
-}
-
-spec fn all_hidden(mask: [List<Mark>]) -> [List<Mark>] {
-  mask.map(row => row.map(_ => Mark.hidden))
 }
 
 fn with_small_counts_hidden(
