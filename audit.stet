@@ -16,9 +16,9 @@ pub fn ranges(counts: [List<Int>], mask: [List<Mark>]) -> List<List<Range>> {
 
   links = Links.new(mask)
 
-  // Any table that fits what's published gives the same ranges, so the guess is never reset.
   var guess = copy counts, explored = Map<Size, List<Range>>(), all = List<List<Range>>()
   for row, leader in twins.leaders(counts, mask) {
+    // Any table that fits what's published gives the same ranges, so the guess is never reset.
     invariant is_consistent(guess, counts, mask) and all.size == row
     invariant every done, in_row in explored { is_exact_row(in_row, counts, mask, done) }
 
